@@ -1,0 +1,20 @@
+# Notes
+
+## Open questions
+- **May the new strand go above the highest attachment, or below the lowest?** SPEC.md says that it
+  goes "between two neighbors". Here the two ends of the pole's communications space count as
+  neighbors too. Otherwise a pole with one attachment or none could never take a strand, and would
+  be listed for replacement. If the lowest place is reserved, as it often is for telephone, the
+  planner has to be told.
+- **Is a pole's "usable height" one number or two?** SPEC.md also speaks of a "usable range", so the
+  survey has to give both ends. A missing lower end would let a line be planned at ground level.
+- **How large are the spacing and the safety gap?** SPEC.md gives no figures. They're the customary
+  12 and 40 inches, unless the survey gives others.
+
+## Rules that must always hold
+1. No line is planned closer to power than the safety gap, or outside the pole's usable range.
+2. No two communications lines, the new strand included, are planned closer than the spacing.
+3. No attachment is moved past another.
+4. Nobody is asked to move an attachment if the pole could be arranged with fewer moves.
+5. A pole is listed for replacement when no arrangement fits on it, and only then.
+6. Each move is in exactly one email, its owner's, and a pole with no moves is in nobody's notice.
