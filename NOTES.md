@@ -18,3 +18,8 @@
 4. Nobody is asked to move an attachment if the pole could be arranged with fewer moves.
 5. A pole is listed for replacement when no arrangement fits on it, and only then.
 6. Each move is in exactly one email, its owner's, and a pole with no moves is in nobody's notice.
+
+## Other rules
+- Attachers' names and pole numbers are compared without regard to case or to spaces around them.
+- Of two attachments at the same height, the one that the survey lists first counts as the upper.
+- Two attachers may share an email address. Each still gets a notice of its own.

@@ -5,4 +5,5 @@ limits src/main.stet
   may read args
 
 // The layers. Each can import only the others' public modules, and never in a cycle.
+folder src/survey restricted
 folder src/planner restricted

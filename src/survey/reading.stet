@@ -1,0 +1,125 @@
+// Reads a survey from JSON, and refuses one that could lead to a wrong plan or a misdirected email.
+pub module
+
+import json { Json }
+import scan
+import smtp
+import unicode
+import ./survey { Attachment, Clearance, Clearances, Height, Pole, Survey }
+
+// `message` says what's wrong and where, for the engineer.
+pub data InvalidSurvey { message: Text }
+
+// Names and pole numbers go into emails and reports, where a line break could forge a row.
+type Label = Text where is_label(it), "can't be blank or have control characters"
+
+fn is_label(text: Str) -> Bool {
+  not unicode.trim(text).is_empty() and not text.chars.any(char => char.is_unsafe_to_print())
+}
+
+data SurveyFile is Json {
+  engineer: ContactEntry,
+  attachers: List<ContactEntry>,
+  new_attacher: Label,
+  spacing: Clearance = 12,
+  safety_gap: Clearance = 40,
+  poles: List<PoleEntry>,
+}
+
+data ContactEntry is Json { name: Label, email: Text }
+data AttachmentEntry is Json { owner: Label, height: Height }
+
+data PoleEntry is Json {
+  number: Label,
+  usable_from: Height,
+  usable_to: Height,
+  lowest_power: Height,
+  attachments: List<AttachmentEntry>,
+}
+
+pub fn read_survey(text: Str) -> Survey fails InvalidSurvey {
+  // Reading is strict, so that a misspelled "safety_gap" isn't replaced by the default.
+  file = json.decode_strict<SurveyFile>(text) catch e { fail invalid_json(text, e) }
+  directory = Directory.of(file.attachers)
+  var poles = List<Pole>(), numbers = Set<Text>()
+  for entry in file.poles {
+    if not numbers.add(unicode.name_key(entry.number)) {
+      fail InvalidSurvey { message: "pole {entry.number} is listed twice" }
+    }
+
+    poles.push(entry.to_pole(directory))
+  }
+
+  var attachers = List<smtp.Mailbox>()
+  for entry in file.attachers { attachers.push(entry.to_mailbox()) }
+  Survey {
+    engineer: file.engineer.to_mailbox(),
+    attachers,
+    new_attacher: directory.find(file.new_attacher, "new_attacher"),
+    clearances: Clearances { spacing: file.spacing, safety_gap: file.safety_gap },
+    poles,
+  }
+}
+
+fn invalid_json(text: Str, error: json.Error) -> InvalidSurvey {
+  // The reason for a syntax error or an unknown field already says where it is.
+  reason: Text = "{error.reason}"
+  if reason.contains("line ") { return InvalidSurvey { message: reason } }
+
+  var parts = List<Text>()
+  if error.offset is some(offset) { parts.push("line {scan.position(text, offset).line}") }
+  if not error.path.is_empty() { parts.push(error.path) }
+  parts.push(reason)
+  InvalidSurvey { message: parts.join(": ") }
+}
+
+fn ContactEntry.to_mailbox(self) -> smtp.Mailbox {
+  address = smtp.Address.parse(@email)
+    else fail InvalidSurvey { message: "{@name}: \"{@email}\" isn't an email address" }
+  smtp.Mailbox { name: @name, address }
+}
+
+fn PoleEntry.to_pole(self, directory: Directory) -> Pole {
+  if @usable_from > @usable_to {
+    fail InvalidSurvey { message: "pole {@number}: usable_from is above usable_to" }
+  }
+
+  place = "pole {@number}"
+  var attachments = List<Attachment>()
+  for entry in @attachments {
+    attachments.push(Attachment { owner: directory.find(entry.owner, place), height: entry.height })
+  }
+
+  // The sort is stable, so of two at the same height, the first listed counts as the upper one.
+  attachments.sort_by(attachment => -attachment.height)
+  Pole {
+    number: @number,
+    usable_from: @usable_from,
+    usable_to: @usable_to,
+    lowest_power: @lowest_power,
+    attachments,
+  }
+}
+
+// Finds an attacher's position by its name, whatever the case or the spaces around it.
+type Directory { positions: Map<Text, Size> }
+
+fn Directory.of(attachers: [ContactEntry]) -> Directory {
+  var positions = Map<Text, Size>()
+  for position, attacher in attachers {
+    key = unicode.name_key(attacher.name)
+    if positions.has(key) {
+      fail InvalidSurvey { message: "attacher \"{attacher.name}\" is listed twice" }
+    }
+
+    positions[key] = position
+  }
+
+  Directory { positions }
+}
+
+// `place` is where the survey uses this name.
+fn Directory.find(self, name: Str, place: Str) -> Size {
+  @positions.get(unicode.name_key(name))
+    else fail InvalidSurvey { message: "{place}: \"{name}\" isn't one of the attachers" }
+}

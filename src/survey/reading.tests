@@ -1,0 +1,85 @@
+const sample: Str = `
+  {
+    "engineer": {"name": "Dana", "email": "dana@poles.example"},
+    "attachers": [
+      {"name": "Cable", "email": "ops@cable.example"},
+      {"name": "Phone", "email": "ops@phone.example"},
+      {"name": "Fiber", "email": "ops@fiber.example"}
+    ],
+    "new_attacher": "Fiber",
+    "poles": [
+      {"number": "P-1", "usable_from": 216, "usable_to": 300, "lowest_power": 310, "attachments": [
+        {"owner": "Phone", "height": 220},
+        {"owner": " CABLE", "height": 240},
+        {"owner": "Fiber", "height": 220}
+      ]},
+      {"number": "P-2", "usable_from": 200, "usable_to": 200, "lowest_power": 0, "attachments": []}
+    ]
+  }
+  `
+
+// Returns why the sample is refused after one piece of it is replaced.
+fn refusal(piece: Str, replacement: Str) -> Text {
+  _ = read_survey(sample.replace(piece, replacement)) catch e { return e.message }
+  "it was accepted"
+}
+
+test "a survey is read with each pole's attachments from the top down" {
+  read = read_survey(sample)
+  expect read.engineer.address.as_str() == "dana@poles.example"
+  expect read.attachers.map(attacher => attacher.name) == ["Cable", "Phone", "Fiber"]
+  expect read.new_attacher == 2
+  expect read.poles.size == 2
+  expect read.poles[0] == Pole {
+    number: "P-1",
+    usable_from: 216,
+    usable_to: 300,
+    lowest_power: 310,
+    attachments: [
+      Attachment { owner: 0, height: 240 },
+      Attachment { owner: 1, height: 220 },
+      Attachment { owner: 2, height: 220 },
+    ],
+  }
+}
+
+test "the clearances are 12 and 40 inches unless the survey gives others" {
+  expect read_survey(sample).clearances == Clearances { spacing: 12, safety_gap: 40 }
+  custom = sample.replace(`"poles"`, `"spacing": 6, "safety_gap": 30, "poles"`)
+  expect read_survey(custom).clearances == Clearances { spacing: 6, safety_gap: 30 }
+}
+
+test "a field that's misspelled, missing or out of range is refused" {
+  expect refusal(`"poles"`, `"safety_gaps": 60, "poles"`)
+    == "line 9: safety_gaps isn't allowed here. Did you mean safety_gap?"
+  expect refusal(`"lowest_power": 310, `, "") == "line 10: poles[0].lowest_power: is needed"
+  expect refusal(`"poles"`, `"spacing": 0, "poles"`) == "line 9: spacing: must be at least 1"
+  expect refusal("240", "-1") == "line 12: poles[0].attachments[1].height: can't be negative"
+  expect refusal("240", "240.5")
+    == "line 12: poles[0].attachments[1].height: must be a whole number"
+  expect refusal("240", "}") == "must be JSON, but has a syntax error at line 12, column 37"
+  expect refusal("216", "301") == "pole P-1: usable_from is above usable_to"
+}
+
+test "a name that's unknown, repeated or unprintable is refused" {
+  expect refusal(" CABLE", "Cabel") == `pole P-1: "Cabel" isn't one of the attachers`
+  expect refusal(`"new_attacher": "Fiber"`, `"new_attacher": "Fibre"`)
+    == `new_attacher: "Fibre" isn't one of the attachers`
+  expect refusal(`"name": "Phone"`, `"name": "cable"`) == `attacher "cable" is listed twice`
+  expect refusal("P-2", "p-1") == "pole p-1 is listed twice"
+  expect refusal("P-2", `P-2\nP-3`)
+    == "line 15: poles[1].number: can't be blank or have control characters"
+  expect refusal("Dana", " ") == "line 2: engineer.name: can't be blank or have control characters"
+}
+
+test "an address that could reach someone else is refused" {
+  expect refusal("ops@cable.example", "a@b.example, c@d.example")
+    == `Cable: "a@b.example, c@d.example" isn't an email address`
+}
+
+test "a damaged survey is read or refused, and never panics" (position: u16, new_byte: u8?) {
+  var damaged = copy sample.bytes
+  at = Int(position) % damaged.size
+  if new_byte is some(byte) { damaged[at] = byte } else { damaged.truncate(at) }
+  _ = read_survey(damaged.utf8_lossy()) catch e { expect not e.message.is_empty() }
+}

@@ -1,0 +1,43 @@
+// A survey that has been checked, as the planner and the mailing use it.
+pub module
+
+import smtp
+
+// A height above the ground, in inches.
+pub type Height = Int where it >= 0, "can't be negative"
+
+// A least distance between two lines, in inches.
+pub type Clearance = Int where it >= 1, "must be at least 1"
+
+pub data Clearances {
+  spacing: Clearance,     // between any two communications lines
+  safety_gap: Clearance,  // between the lowest power attachment and any communications line
+}
+
+// `owner` is a position in the survey's `attachers`.
+pub data Attachment { owner: Size, height: Height }
+
+// The usable range includes both of its ends. Attachments are listed from the top down.
+pub data Pole {
+  number: Text,
+  usable_from: Height,
+  usable_to: Height,
+  lowest_power: Height,
+  attachments: List<Attachment>,
+} where is_top_down(attachments)
+
+fn is_top_down(attachments: [Attachment]) -> Bool {
+  every i in 1..attachments.size { attachments[i - 1].height >= attachments[i].height }
+}
+
+pub data Survey {
+  engineer: smtp.Mailbox,
+  attachers: List<smtp.Mailbox>,
+  new_attacher: Size,  // a position in `attachers`
+  clearances: Clearances,
+  poles: List<Pole>,
+}
+  where new_attacher < attachers.size,
+    every pole in poles {
+      pole.attachments.all(attachment => attachment.owner < attachers.size)
+    }
