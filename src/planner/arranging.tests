@@ -1,0 +1,140 @@
+import survey { Attachment }
+
+const usual = Clearances { spacing: 12, safety_gap: 40 }
+
+// Communications lines may hang from 216 to 270 inches, which is 40 below power.
+fn pole_with(heights: [Int]) -> Pole {
+  Pole {
+    number: "1",
+    usable_from: 216,
+    usable_to: 300,
+    lowest_power: 310,
+    attachments: heights.map(height => Attachment { owner: 0, height }),
+  }
+}
+
+fn arranged(heights: [Int]) -> Arrangement? { arrange(pole_with(heights), usual) }
+
+test "the strand goes as high as it can without a move" {
+  expect arranged([]) == Arrangement { strand: 270, heights: [] }
+  expect arranged([258, 220]) == Arrangement { strand: 270, heights: [258, 220] }
+  expect arranged([259, 220]) == Arrangement { strand: 247, heights: [259, 220] }
+  expect arranged([260, 240]) == Arrangement { strand: 228, heights: [260, 240] }
+}
+
+test "the shortest of the single moves is chosen" {
+  expect arranged([264, 244, 222]) == Arrangement { strand: 234, heights: [264, 246, 222] }
+}
+
+test "one long move is chosen over two short ones" {
+  // Lowering the top two by an inch each would make room too.
+  expect arrange(Pole { ..pole_with([259, 247, 230]), usable_from: 222 }, usual)
+    == Arrangement { strand: 222, heights: [259, 247, 234] }
+}
+
+test "a move pushes the attachments beyond it" {
+  expect arranged([259, 247, 235, 223])
+    == Arrangement { strand: 270, heights: [258, 246, 234, 222] }
+}
+
+test "attachments that already break a rule are moved too" {
+  expect arranged([320]) == Arrangement { strand: 258, heights: [270] }
+  expect arranged([200]) == Arrangement { strand: 270, heights: [216] }
+  expect arranged([240, 240]) == Arrangement { strand: 270, heights: [252, 240] }
+}
+
+test "the usable range limits the strand when it ends below the safety gap" {
+  expect arrange(Pole { ..pole_with([]), usable_to: 250 }, usual)
+    == Arrangement { strand: 250, heights: [] }
+}
+
+test "a pole is replaced when it's one inch short" {
+  full = pole_with([264, 252, 240, 228])
+  expect arrange(Pole { ..full, lowest_power: 304 }, usual)
+    == Arrangement { strand: 216, heights: [264, 252, 240, 228] }
+  expect arrange(Pole { ..full, lowest_power: 303 }, usual) is none
+  expect arrange(Pole { ..pole_with([]), lowest_power: 0 }, usual) is none
+}
+
+test "the largest numbers don't overflow" {
+  most = Int.max_value()
+  tall = Pole { ..pole_with([most, 0]), usable_from: 0, usable_to: most, lowest_power: most }
+  expect arrange(tall, usual) == Arrangement { strand: most - 52, heights: [most - 40, 0] }
+  expect arrange(tall, Clearances { spacing: most, safety_gap: most }) is none
+}
+
+// The model below tries every height for every line, so its poles are small.
+type SmallHeight = Int where 0 <= it <= 14
+type SmallClearance = Int where 1 <= it <= 3
+type FewHeights = List<SmallHeight> where it.size <= 4
+
+// Returns every way to give `count` lines heights below `above`, from the top down.
+fn every_stack(count: Int, above: Int) -> List<List<Int>> {
+  if count == 0 { return [[]] }
+  var stacks = List<List<Int>>()
+  for height in 0..above {
+    for rest in every_stack(count - 1, height) { stacks.push([height] + rest) }
+  }
+
+  stacks
+}
+
+fn obeys_the_spec(stack: [Int], pole: Pole, clearances: Clearances) -> Bool {
+  for at, height in stack {
+    if not (pole.usable_from <= height <= pole.usable_to) { return false }
+    if pole.lowest_power - height < clearances.safety_gap { return false }
+    if stack[..at].any(other => (other - height).abs() < clearances.spacing) { return false }
+  }
+
+  true
+}
+
+// Smaller is better: the moves, then the inches moved, then how low the strand is.
+fn score(pole: Pole, arrangement: Arrangement) -> (Int, Int, Int) {
+  var moves = 0, inches = 0
+  for at, attachment in pole.attachments {
+    if arrangement.heights[at] != attachment.height { moves += 1 }
+    inches += (arrangement.heights[at] - attachment.height).abs()
+  }
+
+  (moves, inches, -arrangement.strand)
+}
+
+fn every_valid_arrangement(pole: Pole, clearances: Clearances) -> List<Arrangement> {
+  var valid = List<Arrangement>()
+  for stack in every_stack(pole.attachments.size + 1, pole.usable_to + 1) {
+    if not obeys_the_spec(stack, pole, clearances) { continue }
+    for strand in stack {
+      valid.push(Arrangement { strand, heights: stack.filter(height => height != strand) })
+    }
+  }
+
+  valid
+}
+
+test "matches a search of every arrangement" (
+  heights: FewHeights,
+  usable_from: SmallClearance,
+  usable_to: SmallHeight,
+  lowest_power: SmallHeight,
+  spacing: SmallClearance,
+  safety_gap: SmallClearance,
+) {
+  // The upper limits count down, so that small generated numbers give poles with room on them.
+  pole = Pole {
+    ..pole_with(heights.sorted().reversed().map(height => Int(height))),
+    usable_from: usable_from - 1,
+    usable_to: 14 - usable_to / 2,
+    lowest_power: 17 - lowest_power,
+  }
+
+  clearances = Clearances { spacing, safety_gap }
+  valid = every_valid_arrangement(pole, clearances)
+  chosen = arrange(pole, clearances) else {
+    expect valid.is_empty()
+    return
+  }
+
+  expect valid.has(chosen)
+  expect valid.map(other => score(pole, other)).min() == score(pole, chosen)
+}
