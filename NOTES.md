@@ -23,3 +23,5 @@
 - Attachers' names and pole numbers are compared without regard to case or to spaces around them.
 - Of two attachments at the same height, the one that the survey lists first counts as the upper.
 - Two attachers may share an email address. Each still gets a notice of its own.
+- An attacher with no moves gets no notice. The new attacher always gets the summary, even if no pole
+  needs replacement, and gets a separate notice if attachments of its own have to move.

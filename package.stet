@@ -7,3 +7,4 @@ limits src/main.stet
 // The layers. Each can import only the others' public modules, and never in a cycle.
 folder src/survey restricted
 folder src/planner restricted
+folder src/mailing trusted
