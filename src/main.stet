@@ -3,6 +3,8 @@ import cli
 import io
 import survey { Survey }
 import system
+import mailing/letters { letters_for }
+import mailing/outbox
 import planner/planning { plan_survey }
 import survey/reading { read_survey }
 import ./report
@@ -11,7 +13,8 @@ import ./report
 data Options { command: Command }
 
 type Command =
-  | plan(survey: cli.File)  // print the plan
+  | plan(survey: cli.File)                     // print the plan
+  | write(survey: cli.File, folder: cli.File)  // save the emails in a new folder
 
 Options is cli.Cli { command as "COMMAND" }
 
@@ -29,12 +32,23 @@ fn print(text: Str) {
   }
 }
 
+fn print_plan(surveyed: Survey) { print(report.describe(plan_survey(surveyed), surveyed)) }
+
+fn write_emails(surveyed: Survey, folder: Path) {
+  letters = letters_for(plan_survey(surveyed), surveyed)
+  outbox.save_letters(folder, letters, surveyed.engineer) catch e {
+    fail Failure.output_failed("can't make the folder {folder}: {e}")
+  }
+
+  for letter in letters {
+    print("{outbox.file_name(letter)} is for {letter.to.address.as_str()}\n")
+  }
+}
+
 fn run(command: Command) {
   match command {
-    :plan(file) => {
-      surveyed = load_survey(file.path())
-      print(report.describe(plan_survey(surveyed), surveyed))
-    }
+    :plan(file) => print_plan(load_survey(file.path()))
+    :write(file, folder) => write_emails(load_survey(file.path()), folder.path())
   }
 }
 

@@ -22,6 +22,11 @@ expect_text() {
 expect_exit 0 "$PROGRAM" plan "$example"
 expect_text out '4 poles, 3 moves, 1 replacement'
 
+expect_exit 0 "$PROGRAM" write "$example" emails
+expect_text emails/notice-2-valley-telephone.eml 'P-104  lower         222         218'
+expect_text emails/summary.eml 'Pole P-103'
+expect_exit 3 "$PROGRAM" write "$example" emails
+
 expect_exit 2 "$PROGRAM" plan missing
 expect_text err 'no such file or folder'
 
