@@ -25,3 +25,5 @@
 - Two attachers may share an email address. Each still gets a notice of its own.
 - An attacher with no moves gets no notice. The new attacher always gets the summary, even if no pole
   needs replacement, and gets a separate notice if attachments of its own have to move.
+- `send` tries each email once. After a failure of the relay itself, such as a refused login, it tries
+  no more. An email that may have been sent isn't among those that it suggests sending again.

@@ -1,10 +1,12 @@
 // The make-ready command, which reads a survey, plans it and does what was asked with the plan.
 import cli
 import io
+import printf
 import survey { Survey }
 import system
-import mailing/letters { letters_for }
+import mailing/letters { Letter, letters_for }
 import mailing/outbox
+import mailing/sending { Mailer }
 import planner/planning { plan_survey }
 import survey/reading { read_survey }
 import ./report
@@ -15,11 +17,18 @@ data Options { command: Command }
 type Command =
   | plan(survey: cli.File)                     // print the plan
   | write(survey: cli.File, folder: cli.File)  // save the emails in a new folder
+  | send(survey: cli.File, SendOptions)        // send the emails through the relay at $SMTP
+
+data SendOptions {
+  only: List<Text>,  // send just this email, such as summary or notice-1-acme-cable
+  no_tls: Bool,      // for a relay on this machine that has no TLS
+}
 
 Options is cli.Cli { command as "COMMAND" }
+SendOptions is cli.Cli { only as "--only NAME" }
 
 // Each case holds the message for the user.
-type Failure = bad_input(Text) | output_failed(Text)
+type Failure = undelivered(Text) | bad_input(Text) | output_failed(Text)
 
 fn load_survey(path: Path) -> Survey {
   text = io.read_text(path) catch e { fail Failure.bad_input("{e}") }
@@ -45,10 +54,58 @@ fn write_emails(surveyed: Survey, folder: Path) {
   }
 }
 
+fn send_emails(surveyed: Survey, options: SendOptions) {
+  letters = select(letters_for(plan_survey(surveyed), surveyed), options.only)
+  var mailer = Mailer.from_env(surveyed.engineer, uses_tls: not options.no_tls) catch e {
+    fail Failure.bad_input("{e}")
+  }
+
+  var unsent = List<Text>(), has_unknown = false
+  for letter in letters {
+    outcome: Text = match mailer.send(letter) {
+      :sent => "sent"
+      :not_sent(reason) => {
+        unsent.push("--only {letter.name}")
+        "not sent: {reason}"
+      }
+      :unknown(reason) => {
+        has_unknown = true
+        "may have been sent: {reason}"
+      }
+    }
+
+    print(
+      "{letter.name} to {letter.to.address.as_str()}: {printf.replace_control_chars(outcome)}\n"
+    )
+  }
+
+  if not unsent.is_empty() {
+    fail Failure.undelivered("to send just what wasn't sent, use {unsent.join(" ")}")
+  }
+
+  if has_unknown {
+    fail Failure.undelivered("the relay didn't confirm every email")
+  }
+}
+
+// Returns the letters with these names, or all of them if there are no names.
+fn select(take letters: List<Letter>, names: [Text]) -> List<Letter> {
+  for name in names {
+    if not letters.any(letter => letter.name == name) {
+      known = letters.map(letter => letter.name).join(", ")
+      fail Failure.bad_input("no email is named {name}. This plan has {known}")
+    }
+  }
+
+  if not names.is_empty() { letters.retain(letter => names.has(letter.name)) }
+  letters
+}
+
 fn run(command: Command) {
   match command {
     :plan(file) => print_plan(load_survey(file.path()))
     :write(file, folder) => write_emails(load_survey(file.path()), folder.path())
+    :send(file, options) => send_emails(load_survey(file.path()), options)
   }
 }
 
@@ -60,6 +117,7 @@ fn main() -> u8 {
   options = cli.read<Options>("make-ready") catch e { return cli.report(e) }
   run(options.command) catch failure {
     return match failure {
+      :undelivered(message) => report_error(1, message)
       :bad_input(message) => report_error(2, message)
       :output_failed(message) => report_error(3, message)
     }

@@ -1,6 +1,9 @@
 // These tests run the real main on a simulated machine.
 import tasks
-import server/scenarios { CommandResult, read_file, run_command, start_command, write_file }
+import server/scenarios {
+  CommandResult, checkpoint, mail_relay_address, read_file, run_command, set_peer, start_command,
+  write_file,
+}
 
 const example: [u8] = embed "../examples/survey.json"
 
@@ -96,5 +99,80 @@ test "of two writes to one folder at once, just one succeeds" with scenarios {
 
     expect codes.sorted() == [0, 3]
     expect count_saved_emails() == 3
+  })
+}
+
+fn with_relay(scene: fn()) {
+  settings = ["SMTP={mail_relay_address("smtp")}"]
+  scenarios.run(
+    main,
+    autostart: false,
+    settings: settings,
+    files: [("survey.json", example)],
+    scene,
+  )
+}
+
+test "send mails each attacher its own moves, once" with scenarios {
+  expected = """
+    notice-1-acme-cable to plant@acme.example: sent
+    notice-2-valley-telephone to poles@valleytel.example: sent
+    summary to build@bright.example: sent
+
+    """
+  with_relay(() => {
+    since = checkpoint()
+    expect run_command("send survey.json") == CommandResult { stdout: expected }
+    expect since.outgoing_calls("MAIL").size == 3
+    [notice] = since.outgoing_calls("MAIL poles@valleytel.example") else panic("one was expected")
+    expect notice.header("subject") == "Make-ready notice for Bright Fiber: 1 attachment to move"
+    expect notice.body.lines().filter(line => line.contains("P-1"))
+      == ["P-104  lower         222         218"]
+  })
+}
+
+test "plan and write send nothing" with scenarios {
+  with_relay(() => {
+    since = checkpoint()
+    expect run_command("plan survey.json").exit_code == 0
+    expect run_command("write survey.json out").exit_code == 0
+    expect since.outgoing_calls("MAIL").is_empty()
+  })
+}
+
+test "--only sends the named emails, and nothing if a name is wrong" with scenarios {
+  with_relay(() => {
+    since = checkpoint()
+    expect run_command("send survey.json --only summary --only acme") == CommandResult {
+      exit_code: 2,
+      stderr: "make-ready: no email is named acme. This plan has notice-1-acme-cable, notice-2-valley-telephone, summary\n",
+    }
+
+    expect run_command("send survey.json --only summary --only summary")
+      == CommandResult { stdout: "summary to build@bright.example: sent\n" }
+    expect since.outgoing_calls("MAIL").size == 1
+  })
+}
+
+test "send needs a relay" with scenarios {
+  with_example(() => {
+    expect run_command("send survey.json") == CommandResult {
+      exit_code: 2,
+      stderr: "make-ready: mail: SMTP isn't set. Set it to your relay's HOST:PORT, or to log to print mail instead of sending it\n",
+    }
+  })
+}
+
+test "a relay that's down is tried once, and what's left to send is named" with scenarios {
+  expected = """
+    notice-1-acme-cable to plant@acme.example: not sent: connection refused
+    summary to build@bright.example: not sent: the relay failed earlier
+
+    """
+  advice = "to send just what wasn't sent, use --only notice-1-acme-cable --only summary"
+  with_relay(() => {
+    set_peer("smtp", :down)
+    expect run_command("send survey.json --only summary --only notice-1-acme-cable")
+      == CommandResult { exit_code: 1, stdout: expected, stderr: "make-ready: {advice}\n" }
   })
 }

@@ -1,0 +1,45 @@
+// Sends letters through the SMTP relay that the environment names.
+pub module
+
+import settings
+import smtp
+import server/mail
+import ./letters { Letter }
+
+// `unknown` means that the relay may have taken the letter, but didn't say so.
+pub type Delivery = sent | not_sent(reason: Text) | unknown(reason: Text)
+
+pub unique type Mailer { relay: mail.Relay, sender: smtp.Mailbox, has_relay_failed: Bool = false }
+
+// Reads the relay's HOST:PORT from SMTP, and its login, if it needs one, from SMTP_LOGIN.
+pub fn Mailer.from_env(sender: smtp.Mailbox, uses_tls: Bool) -> Mailer {
+  var relay = if uses_tls { mail.relay("SMTP") } else { mail.relay_plain("SMTP") }
+  if settings.has("SMTP_LOGIN") { relay = relay.with_login_from_env("SMTP_LOGIN") }
+  Mailer { relay, sender }
+}
+
+// Makes one attempt, since a second could deliver the letter twice.
+pub fn Mailer.send(edit self, letter: Letter) -> Delivery {
+  // Trying a wrong password again for each letter could lock the account.
+  if @has_relay_failed { return :not_sent("the relay failed earlier") }
+
+  match mail.send(@relay, letter.to_mail(@sender), mail.Options {}) {
+    :accepted(_) => :sent
+    :partly_accepted(_) => panic("a letter has just one recipient")
+    :outcome_unknown(receipt) => :unknown(reason_in(receipt))
+    :rejected(receipt) | :retry(receipt) => {
+      @has_relay_failed = receipt.is_server_fault
+      :not_sent(reason_in(receipt))
+    }
+  }
+}
+
+// The text may come from the relay, so it has to be escaped before it's shown.
+fn reason_in(receipt: mail.Receipt) -> Text {
+  if receipt.connect_error is some(problem) { return "{problem}" }
+  if receipt.code != 0 {
+    return "the relay said {receipt.code} {receipt.message}".trim()
+  }
+
+  "the relay didn't complete the step \"{receipt.stage.name}\""
+}
