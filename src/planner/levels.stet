@@ -1,5 +1,6 @@
 // Fits a sequence of numbers that never decreases to a sequence of wanted ones. This is the search
 // at the heart of the planner, with the pole's geometry taken out.
+part proofs/levels
 
 // Costs compare by `misses` first, so `distance` only breaks ties.
 internal data Cost { misses: Int = 0, distance: i128 = 0 }
@@ -8,25 +9,69 @@ Cost is Ordered
 
 internal data Fit { levels: List<Int>, cost: Cost }
 
+internal spec fn is_allowed(levels: [Int], limit: Int) -> Bool {
+  (every level in levels { 0 <= level <= limit }) and is_rising(levels)
+}
+
+internal spec fn is_rising(levels: [Int]) -> Bool {
+  every i in 0..levels.size {
+    every j in i..levels.size { levels[i] <= levels[j] }
+  }
+}
+
+internal spec fn miss(want: Int?, level: Int) -> Int {
+  if want is some(wanted) and wanted != level { 1 } else { 0 }
+}
+
+// How many of these levels, which may be for just the first items, aren't the wanted ones.
+internal spec fn count_misses(wanted: [Int?], levels: [Int]) -> Int {
+  if levels.size == 0 or levels.size > wanted.size { return 0 }
+  last = levels.size - 1
+  count_misses(wanted, levels[..last]) + miss(wanted[last], levels[last])
+}
+
 // Returns a level from 0 to `limit` for each item, none of them less than the one before it. As few
 // items as possible miss their wanted level, and then by as little as possible in total. Any tie
 // that's left goes to the smaller levels. An item that wants none can go anywhere at no cost.
 internal fn closest_fit(wanted: [Int?], limit: Int) -> Fit {
   require limit >= 0
+  claim result.levels.size == wanted.size and is_allowed(result.levels, limit)
+  claim result.cost.misses == count_misses(wanted, result.levels)
+  claim every other: List<Int> {
+    if other.size == wanted.size and is_allowed(other, limit) {
+      result.cost.misses <= count_misses(wanted, other)
+    }
+  }
 
   stops = useful_levels(wanted, limit)
 
   // costs[count][stop] is the least cost of the first `count` items, at levels up to stops[stop].
   var costs: List<List<Cost>> = [List.filled(stops.size, Cost {})]
-  for count, want in wanted { costs.push(next_row(costs[count], want, stops)) }
+  for count, want in wanted {
+    invariant is_table(costs, stops, wanted, count)
+
+    costs.push(next_row(costs[count], want, stops))
+  }
 
   last = stops.size - 1
-  Fit { levels: trace_back(costs, stops, wanted.size, last), cost: costs[wanted.size][last] }
+  prove every other: List<Int> {
+    if other.size == wanted.size and is_allowed(other, limit) {
+      costs[wanted.size][last].misses <= count_misses(wanted, other)
+    }
+  } by {
+    table_is_least(costs, stops, wanted, limit, other, last)
+  }
+
+  Fit {
+    levels: trace_back(costs, stops, wanted, wanted.size, last),
+    cost: costs[wanted.size][last],
+  }
 }
 
 // A best fit needs no levels but these, so the work doesn't grow with `limit`.
 fn useful_levels(wanted: [Int?], limit: Int) -> List<Int> {
   require limit >= 0
+  claim has_useful_levels(result, wanted, limit)
 
   var stops: List<Int> = [0]
   for want in wanted {
@@ -39,6 +84,9 @@ fn useful_levels(wanted: [Int?], limit: Int) -> List<Int> {
 
 // Extends the table of costs by one item.
 fn next_row(previous: [Cost], want: Int?, stops: [Int]) -> List<Cost> {
+  require previous.size == stops.size
+  claim row_follows(result, previous, want, stops)
+
   var row = List<Cost>()
   for stop, level in stops {
     here = previous[stop].plus(want, level)
@@ -55,13 +103,25 @@ fn Cost.plus(self, want: Int?, level: Int) -> Cost {
 }
 
 // Returns the levels that cost costs[count][stop].
-fn trace_back(costs: [List<Cost>], stops: [Int], count: Int, stop: Int) -> List<Int> {
+fn trace_back(
+  costs: [List<Cost>],
+  stops: [Int],
+  wanted: [Int?],
+  count: Int,
+  stop: Int,
+) -> List<Int> {
+  proved require is_table(costs, stops, wanted, wanted.size) and is_rising(stops)
+  proved require 0 <= count <= wanted.size and 0 <= stop < stops.size
+  claim result.size == count and is_rising(result)
+  claim every level in result { stops[0] <= level <= stops[stop] }
+  claim count_misses(wanted, result) == costs[count][stop].misses
+
   if count == 0 { return [] }
   if stop > 0 and costs[count][stop] == costs[count][stop - 1] {
-    return trace_back(costs, stops, count, stop - 1)
+    return trace_back(costs, stops, wanted, count, stop - 1)
   }
 
-  var levels = trace_back(costs, stops, count - 1, stop)
+  var levels = trace_back(costs, stops, wanted, count - 1, stop)
   levels.push(stops[stop])
   levels
 }

@@ -1,0 +1,61 @@
+// Why no allowed sequence has fewer misses than the table of costs says.
+part of levels
+
+spec fn has_useful_levels(stops: [Int], wanted: [Int?], limit: Int) -> Bool {
+  stops.size > 0 and stops[0] == 0 and is_allowed(stops, limit) and every want in wanted {
+    if want is some(level) and 0 <= level <= limit { stops.has(level) }
+  }
+}
+
+// Each cell is the better of putting the item at that stop and keeping it to the earlier stops.
+spec fn row_follows(row: [Cost], previous: [Cost], want: Int?, stops: [Int]) -> Bool {
+  row.size == stops.size and previous.size == stops.size and every stop in 0..stops.size {
+    cell_follows(row, stop, previous[stop].misses + miss(want, stops[stop]))
+  }
+}
+
+spec fn cell_follows(row: [Cost], stop: Int, misses_here: Int) -> Bool {
+  0 <= stop < row.size
+    and row[stop].misses <= misses_here
+    and (stop == 0 or row[stop].misses <= row[stop - 1].misses)
+    and (row[stop].misses == misses_here or (stop > 0 and row[stop] == row[stop - 1]))
+}
+
+// The table has the rows for the first `count` items.
+spec fn is_table(costs: [List<Cost>], stops: [Int], wanted: [Int?], count: Int) -> Bool {
+  0 <= count <= wanted.size
+    and costs.size == count + 1
+    and (every row in costs { row.size == stops.size })
+    and (every cost in costs[0] { cost.misses == 0 })
+    and every item in 0..count {
+      row_follows(costs[item + 1], costs[item], wanted[item], stops)
+    }
+}
+
+// Rounding each of `other`'s levels down to a stop keeps them in order and adds no miss, since
+// every wanted level that's in range is a stop. The table has already tried those rounded levels.
+proof fn table_is_least(
+  costs: [List<Cost>],
+  stops: [Int],
+  wanted: [Int?],
+  limit: Int,
+  other: [Int],
+  stop: Int,
+) {
+  require is_table(costs, stops, wanted, wanted.size), has_useful_levels(stops, wanted, limit)
+  require other.size <= wanted.size, is_allowed(other, limit), 0 <= stop < stops.size
+  require stop == stops.size - 1 or every level in other { level < stops[stop + 1] }
+  decreases other.size + stop
+  claim costs[other.size][stop].misses <= count_misses(wanted, other)
+
+  if other.size > 0 {
+    last = other.size - 1
+    prove row_follows(costs[last + 1], costs[last], wanted[last], stops)
+    if other[last] < stops[stop] {
+      table_is_least(costs, stops, wanted, limit, other, stop - 1)
+    } else {
+      table_is_least(costs, stops, wanted, limit, other[..last], stop)
+      prove miss(wanted[last], stops[stop]) <= miss(wanted[last], other[last])
+    }
+  }
+}
