@@ -1,20 +1,76 @@
 // Finds where the new strand goes on one pole, and where the existing attachments end up.
 pub module
 
+part proofs/arranging
+
 import survey { Clearances, Pole }
-import ./levels { Fit, closest_fit }
+import ./levels { Fit, closest_fit, count_misses, is_allowed }
 
 // `heights` has a height for each of the pole's attachments, in the same order.
 pub data Arrangement { strand: Int, heights: List<Int> }
 
+// The spec's rules for one pole.
+pub spec fn is_valid(arrangement: Arrangement, pole: Pole, clearances: Clearances) -> Bool {
+  heights = arrangement.heights
+  heights.size == pole.attachments.size
+    and is_safe_height(arrangement.strand, pole, clearances)
+    and (every height in heights { is_safe_height(height, pole, clearances) })
+    and (every height in heights { (height - arrangement.strand).abs() >= clearances.spacing })
+    and every upper in 0..heights.size {
+      every lower in upper + 1..heights.size {
+        heights[upper] - heights[lower] >= clearances.spacing
+      }
+    }
+}
+
+pub spec fn is_safe_height(height: Int, pole: Pole, clearances: Clearances) -> Bool {
+  pole.usable_from <= height <= pole.usable_to
+    and pole.lowest_power - height >= clearances.safety_gap
+}
+
+pub spec fn count_moves(arrangement: Arrangement, pole: Pole) -> Int {
+  range_list(0, pole.attachments.size).count(at => is_moved(at, arrangement, pole))
+}
+
+pub spec fn is_moved(at: Int, arrangement: Arrangement, pole: Pole) -> Bool {
+  arrangement.heights.get(at) != pole.attachments.get(at)?.height
+}
+
 // Returns the arrangement with the fewest moves, or none if the pole has to be replaced. A tie goes
 // to the fewest inches moved, and then to the highest strand.
 pub fn arrange(pole: Pole, clearances: Clearances) -> Arrangement? {
-  space = try Space.of(pole, clearances)
+  claim if result is some(chosen) { is_valid(chosen, pole, clearances) }
+
+  // If any arrangement is valid, the pole isn't replaced, and that one doesn't have fewer moves.
+  claim every other: Arrangement {
+    if is_valid(other, pole, clearances) {
+      result is some(chosen) and count_moves(chosen, pole) <= count_moves(other, pole)
+    }
+  }
+
+  // No crew has to take its line past another, going by the heights and not by the list's order.
+  claim if result is some(chosen) {
+    every i, one in pole.attachments {
+      every j, another in pole.attachments {
+        if one.height > another.height { chosen.heights[i] > chosen.heights[j] }
+      }
+    }
+  }
+
+  space = Space.of(pole, clearances) else {
+    prove every other: Arrangement { not is_valid(other, pole, clearances) } by {
+      valid_needs_room(other, pole, clearances)
+    }
+
+    return none
+  }
 
   // The strand's slot is the number of attachments above it.
   var best_slot = 0, best = fit_with_strand_at(0, pole, space)
-  for slot in 1..=pole.attachments.size {
+  for slot in 1..pole.attachments.size + 1 {
+    invariant 0 <= best_slot < slot and is_fit_for(best, best_slot, pole, space)
+    invariant every tried in 0..slot { needs_at_least(best.cost.misses, tried, pole, clearances) }
+
     fit = fit_with_strand_at(slot, pole, space)
     if fit.cost < best.cost {
       best_slot = slot
@@ -22,32 +78,72 @@ pub fn arrange(pole: Pole, clearances: Clearances) -> Arrangement? {
     }
   }
 
-  stack = List.filled_by(best.levels.size, rank => space.highest(rank) - best.levels[rank])
-  Arrangement { strand: stack[best_slot], heights: stack[..best_slot] + stack[best_slot + 1..] }
+  chosen = space.arrangement_at(best.levels, best_slot)
+  proof allowed_levels_are_valid(chosen, best.levels, best_slot, pole, clearances, space)
+  proof misses_are_moves(chosen, best.levels, best_slot, pole, space)
+  prove every other: Arrangement {
+    if is_valid(other, pole, clearances) { best.cost.misses <= count_moves(other, pole) }
+  } by {
+    prove needs_at_least(best.cost.misses, slot_of(other), pole, clearances)
+  }
+
+  chosen
 }
 
 // The part of a pole that communications lines may use. A line's *rank* is the number of lines
 // above it, the new strand included, and its *level* is how far it hangs below the highest place
 // for that rank. Lines are then in order, spaced and in range exactly when their levels never
 // decrease and run from 0 to `slack`.
-data Space { top: Int, spacing: Int, slack: Int }
+data Space { top: Int, slack: Int, clearances: Clearances }
 
 // Returns none if the attachments and the strand don't fit, even when they're packed tight.
 fn Space.of(pole: Pole, clearances: Clearances) -> Space? {
+  claim (result is none) == (slack_on(pole, clearances) < 0)
+  claim if result is some(space) { is_space_of(space, pole, clearances) }
+
   top = min(pole.usable_to, pole.lowest_power - clearances.safety_gap)
   slack = i128(top) - pole.usable_from - i128(pole.attachments.size) * clearances.spacing
   if slack < 0 { return none }
-  Space { top, spacing: clearances.spacing, slack: Int(slack) }
+  Space { top, slack: Int(slack), clearances }
 }
 
-fn Space.highest(self, rank: Int) -> Int { @top - rank * @spacing }
+fn Space.highest(self, rank: Int) -> Int { @top - rank * @clearances.spacing }
 
-// Each attachment wants the level that leaves it where it is, and the strand wants none.
+fn Space.arrangement_at(self, levels: [Int], slot: Int) -> Arrangement {
+  require 0 <= slot < levels.size
+  claim has_levels(result, levels, slot, self)
+
+  stack = List.filled_by(levels.size, rank => @highest(rank) - levels[rank])
+  Arrangement { strand: stack[slot], heights: stack[..slot] + stack[slot + 1..] }
+}
+
 fn fit_with_strand_at(slot: Int, pole: Pole, space: Space) -> Fit {
+  proved require 0 <= slot <= pole.attachments.size and is_space_of(space, pole, space.clearances)
+  claim is_fit_for(result, slot, pole, space)
+  claim needs_at_least(result.cost.misses, slot, pole, space.clearances)
+
+  // Each attachment wants the level that leaves it where it is, and the strand wants none.
   wanted: List<Int?> = List.filled_by(pole.attachments.size + 1, rank => {
     if rank == slot { return none }
     space.highest(rank) - pole.attachments[if rank < slot { rank } else { rank - 1 }].height
   })
 
-  closest_fit(wanted, space.slack)
+  prove wanted == wanted_levels(slot, pole, space)
+  fit = closest_fit(wanted, space.slack)
+  prove every other: Arrangement {
+    if is_valid(other, pole, space.clearances) and slot_of(other) == slot {
+      fit.cost.misses <= count_moves(other, pole)
+    }
+  } by {
+    valid_levels_are_allowed(other, pole, space.clearances)
+    misses_are_moves(
+      other,
+      levels_of(other, space.top, space.clearances.spacing),
+      slot,
+      pole,
+      space,
+    )
+  }
+
+  fit
 }
