@@ -10,40 +10,73 @@ import planner/planning { Move, Plan }
 // `name` tells this letter from the plan's others, and is safe to use in a file's name.
 pub data Letter { name: Text, to: smtp.Mailbox, subject: Text, text: Text }
 
+// The moves that one attacher is asked to make.
+data Request { owner: Size, moves: List<Move> }
+
 // Returns the notices in the order of the survey's attachers, and then the summary.
 pub fn letters_for(plan: Plan, surveyed: Survey) -> List<Letter> {
-  moves = plan.moves()
-  var letters = List<Letter>()
-  for owner in 0..surveyed.attachers.size {
-    owned = moves.filter(move => move.owner == owner)
-    if not owned.is_empty() { letters.push(notice(owner, owned, surveyed)) }
-  }
+  spec requests = requests_for(plan.moves(), surveyed.attachers.size)
+  claim result.size == requests.size + 1
+  claim every at, request in requests { result[at] == notice(request, surveyed) }
+  claim result[requests.size].to == surveyed.attachers[surveyed.new_attacher]
 
+  var letters =
+    requests_for(plan.moves(), surveyed.attachers.size).map(request => notice(request, surveyed))
   letters.push(summary(plan, surveyed))
   letters
+}
+
+fn requests_for(moves: [Move], attacher_count: Size) -> List<Request> {
+  require moves.all(move => move.owner < attacher_count)
+
+  // Each move is in exactly one request.
+  claim every move in moves { result.count(request => request.moves.has(move)) == 1 }
+
+  // A request has all of its owner's moves and nothing else, and nobody gets two or an empty one.
+  claim every request in result {
+    request.moves.size > 0 and request.moves == moves.filter(move => move.owner == request.owner)
+  }
+
+  claim every at in 1..result.size { result[at - 1].owner < result[at].owner }
+
+  var requests = List<Request>()
+  for owner in 0..attacher_count {
+    invariant every request in requests { request.owner < owner }
+    invariant every move in moves {
+      requests.count(request => request.moves.has(move)) == Int(move.owner < owner)
+    }
+
+    owned = moves.filter(move => move.owner == owner)
+    if not owned.is_empty() { requests.push(Request { owner, moves: owned }) }
+  }
+
+  requests
 }
 
 pub fn Letter.to_mail(self, sender: smtp.Mailbox) -> smtp.Mail {
   smtp.Mail { sender, to: [@to], subject: @subject, text: @text }
 }
 
-fn notice(owner: Size, moves: [Move], surveyed: Survey) -> Letter {
-  to = surveyed.attachers[owner]
+fn notice(request: Request, surveyed: Survey) -> Letter {
+  require request.owner < surveyed.attachers.size
+  claim result.to == surveyed.attachers[request.owner]
+
+  to = surveyed.attachers[request.owner]
   newcomer = surveyed.attachers[surveyed.new_attacher].name
-  count = moves.size.with_noun("attachment", "attachments")
+  count = request.moves.size.with_noun("attachment", "attachments")
   text = """
     To {to.name}:
 
     Please move {count} to make room for a new strand by {newcomer}.
     Heights are in inches.
 
-    {table_of(moves)}
+    {table_of(request.moves)}
     {surveyed.engineer.name}
 
     """
 
   // The number keeps apart two attachers whose names have the same letters.
-  name = "notice-{owner + 1}{name_suffix(to.name)}"
+  name = "notice-{request.owner + 1}{name_suffix(to.name)}"
   Letter { name, to, subject: "Make-ready notice for {newcomer}: {count} to move", text }
 }
 

@@ -2,7 +2,7 @@
 pub module
 
 import survey { Clearances, Pole, Survey }
-import ./arranging { Arrangement, arrange }
+import ./arranging { Arrangement, arrange, count_moves, is_moved }
 
 // `pole` is the pole's number, and `owner` is a position in the survey's `attachers`.
 pub data Move { pole: Text, owner: Size, from: Int, to: Int }
@@ -14,16 +14,44 @@ pub data PolePlan { number: Text, work: Work }
 pub data Plan { poles: List<PolePlan> }
 
 pub fn plan_survey(surveyed: Survey) -> Plan {
+  claim result.poles.size == surveyed.poles.size
+  claim every at, pole in surveyed.poles {
+    result.poles[at] == plan_pole(pole, surveyed.clearances)
+  }
+
   Plan { poles: surveyed.poles.map(pole => plan_pole(pole, surveyed.clearances)) }
 }
 
 fn plan_pole(pole: Pole, clearances: Clearances) -> PolePlan {
+  claim result.number == pole.number
+  claim match arrange(pole, clearances) {
+    none => result.work is :replace
+    some(chosen) => result.work is :attach(strand, moves)
+      and strand == chosen.strand
+      and moves == moves_to(chosen, pole)
+  }
+
   arrangement = arrange(pole, clearances)
     else return PolePlan { number: pole.number, work: :replace }
   PolePlan { number: pole.number, work: :attach(arrangement.strand, moves_to(arrangement, pole)) }
 }
 
 fn moves_to(arrangement: Arrangement, pole: Pole) -> List<Move> {
+  require arrangement.heights.size == pole.attachments.size
+
+  // There's one move for each attachment whose height changes, and no other.
+  claim result.size == count_moves(arrangement, pole)
+  claim every at, attachment in pole.attachments {
+    attachment.height == arrangement.heights[at] or result.has(Move {
+      pole: pole.number,
+      owner: attachment.owner,
+      from: attachment.height,
+      to: arrangement.heights[at],
+    })
+  }
+
+  claim every move in result { move.pole == pole.number and move.from != move.to }
+
   var moves = List<Move>()
   for at, attachment in pole.attachments {
     to = arrangement.heights[at]
@@ -35,8 +63,14 @@ fn moves_to(arrangement: Arrangement, pole: Pole) -> List<Move> {
   moves
 }
 
+spec fn moves_in(work: Work) -> [Move] {
+  if work is :attach(_, moves) { moves } else { [] }
+}
+
 // Returns every move, pole by pole and from the top down.
 pub fn Plan.moves(self) -> List<Move> {
+  claim result == @poles.flat_map(pole => moves_in(pole.work))
+
   var all = List<Move>()
   for pole in @poles {
     if pole.work is :attach(_, moves) { all.extend(moves) }
@@ -47,6 +81,10 @@ pub fn Plan.moves(self) -> List<Move> {
 
 // Returns the numbers of the poles that no arrangement fits on.
 pub fn Plan.replacements(self) -> List<Text> {
+  claim every number: Text {
+    result.has(number) == any pole in @poles { pole.number == number and pole.work is :replace }
+  }
+
   @poles.filter(pole => pole.work is :replace).map(pole => pole.number)
 }
 
