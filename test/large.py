@@ -1,0 +1,75 @@
+#!/usr/bin/env python3
+# Plans a long route with one very crowded pole, carries out the moves in the saved emails, and checks
+# the poles that result.
+import email
+import json
+import os
+import pathlib
+import random
+import re
+import subprocess
+
+POLE_COUNT, SPACING, SAFETY_GAP = 20_000, 12, 40
+rng = random.Random(1)
+names = [f"Télécom {number}" for number in range(30)]
+
+
+def random_pole(number, count, power):
+    heights = [rng.randint(210, power - 30) for _ in range(count)]
+    return {
+        "number": f"P{number}",
+        "usable_from": 216,
+        "usable_to": power - rng.randint(20, 50),
+        "lowest_power": power,
+        "attachments": [{"owner": rng.choice(names), "height": height} for height in heights],
+    }
+
+
+def run(*arguments):
+    return subprocess.check_output([os.environ["PROGRAM"], *arguments], text=True)
+
+
+poles = [random_pole(n, rng.randint(0, 12), rng.randint(270, 450)) for n in range(POLE_COUNT)]
+poles.append(random_pole(POLE_COUNT, 200, 3000))
+survey = {
+    "engineer": {"name": "Dana", "email": "dana@poles.example"},
+    "attachers": [{"name": name, "email": f"{at}@x.example"} for at, name in enumerate(names)],
+    "new_attacher": names[0],
+    "poles": poles,
+}
+pathlib.Path("survey.json").write_text(json.dumps(survey))
+
+report = run("plan", "survey.json")
+strands = {pole: int(at) for pole, at in re.findall(r"Pole (\w+): new strand at (\d+)", report)}
+run("write", "survey.json", "emails")
+
+moves, replaced = {pole["number"]: [] for pole in poles}, set()
+for path in pathlib.Path("emails").iterdir():
+    message = email.message_from_bytes(path.read_bytes())
+    owner = names[int(re.search(r"<(\d+)@", message["To"])[1])]
+    text = message.get_payload(decode=True).decode()
+    replaced.update(re.findall(r"Pole (P\d+)", text))
+    for pole, old, new in re.findall(r"(P\d+) +(?:raise|lower) +(\d+) +(\d+)", text):
+        moves[pole].append((owner, int(old), int(new)))
+
+for pole in poles:
+    number, attachments = pole["number"], pole["attachments"]
+    top = min(pole["usable_to"], pole["lowest_power"] - SAFETY_GAP)
+    assert (number in replaced) == (top - len(attachments) * SPACING < pole["usable_from"]), pole
+    if number in replaced:
+        assert moves[number] == [] and number not in strands, pole
+        continue
+
+    unmoved = [(attachment["owner"], attachment["height"]) for attachment in attachments]
+    for owner, old, _ in moves[number]:
+        unmoved.remove((owner, old))
+    changes = [(at, at) for _, at in unmoved] + [(old, new) for _, old, new in moves[number]]
+    heights = [new for _, new in sorted(changes)]
+    assert heights == sorted(heights), pole
+
+    lines = sorted(heights + [strands[number]])
+    assert pole["usable_from"] <= lines[0] and lines[-1] <= top, pole
+    assert all(upper - lower >= SPACING for lower, upper in zip(lines, lines[1:])), pole
+
+total = sum(len(on_pole) for on_pole in moves.values())
+assert report.endswith(f"{len(poles):,} poles, {total:,} moves, {len(replaced):,} replacements\n")
