@@ -5,6 +5,7 @@ limits src/main.stet
   may read $1
   may edit $2
   may connect to $SMTP
+  only src/mailing/ may use network, files except files.read
 
 // The layers. Each can import only the others' public modules, and never in a cycle.
 folder src/survey restricted
