@@ -10,6 +10,9 @@
   survey has to give both ends. A missing lower end would let a line be planned at ground level.
 - **How large are the spacing and the safety gap?** SPEC.md gives no figures. They're the customary
   12 and 40 inches, unless the survey gives others.
+- **Should the new attacher be told its strand's heights?** SPEC.md says that a pole with no moves is
+  in no email, and asks only for the poles to replace. So those are all that the summary lists, and
+  the strand's heights are only in the plan that's printed for the engineer.
 
 ## Rules that must always hold
 1. No line is planned closer to power than the safety gap, or outside the pole's usable range.
@@ -22,6 +25,7 @@
 ## Other rules
 - Attachers' names and pole numbers are compared without regard to case or to spaces around them.
 - Of two attachments at the same height, the one that the survey lists first counts as the upper.
+- An attachment that already breaks a rule is moved too, even one that's above the lowest power.
 - Two attachers may share an email address. Each still gets a notice of its own.
 - An attacher with no moves gets no notice. The new attacher always gets the summary, even if no pole
   needs replacement, and gets a separate notice if attachments of its own have to move.
