@@ -131,6 +131,54 @@ test "send mails each attacher its own moves, once" with scenarios {
   })
 }
 
+// Valley Telephone is the new attacher and has a move of its own, and Acme shares its address.
+fn write_survey_with_one_address() {
+  text = example.utf8_lossy()
+    .replace(`"new_attacher": "Bright Fiber"`, `"new_attacher": "Valley Telephone"`)
+    .replace("plant@acme.example", "poles@valleytel.example")
+  write_file("survey.json", text)
+}
+
+// Returns a letter's greeting, and its lines about the example's poles.
+fn gist(text: Str) -> List<Text> {
+  text.lines()
+    .filter(line => line.starts_with("To ") or line.contains("P-1"))
+    .map(line => copy line)
+}
+
+const gists_for_one_address: List<List<Text>> = [
+  [
+    "To Acme Cable:",
+    "P-102  raise         244         246",
+    "P-104  lower         234         230",
+  ],
+  ["To Valley Telephone:", "P-104  lower         222         218"],
+  ["To Valley Telephone:", "Pole P-103"],
+]
+
+test "send mails every email, even if they all have the same address" with scenarios {
+  with_relay(() => {
+    write_survey_with_one_address()
+    since = checkpoint()
+    expect run_command("send survey.json").exit_code == 0
+    expect since.outgoing_calls("MAIL").size == 3
+    expect since.outgoing_calls("MAIL poles@valleytel.example").map(mail => gist(mail.body))
+      == gists_for_one_address
+  })
+}
+
+test "write saves every email, even if they all have the same address" with scenarios {
+  with_example(() => {
+    write_survey_with_one_address()
+    expect run_command("write survey.json out").exit_code == 0
+    for at, name in ["notice-1-acme-cable", "notice-2-valley-telephone", "summary"] {
+      saved = read_file("out/{name}.eml") else panic("{name} is missing")
+      expect saved.contains(" <poles@valleytel.example>\r\n")
+      expect gist(saved) == gists_for_one_address[at]
+    }
+  })
+}
+
 test "plan and write send nothing" with scenarios {
   with_relay(() => {
     since = checkpoint()
