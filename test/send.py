@@ -2,6 +2,7 @@
 # Sends the example's emails through a small relay on this machine, which can refuse an address or
 # hang up without confirming an email.
 import email
+import itertools
 import os
 import pathlib
 import socketserver
@@ -10,6 +11,7 @@ import threading
 
 EXAMPLE = pathlib.Path(__file__).parent.parent / "examples" / "survey.json"
 ACME, VALLEY, BRIGHT = "plant@acme.example", "poles@valleytel.example", "build@bright.example"
+NAMES = {ACME: "notice-1-acme-cable", VALLEY: "notice-2-valley-telephone", BRIGHT: "summary"}
 
 
 class Session(socketserver.StreamRequestHandler):
@@ -31,11 +33,11 @@ class Session(socketserver.StreamRequestHandler):
             command = line.decode()
             if command.startswith("RCPT"):
                 recipient = command.split("<")[1].split(">")[0]
-                self.reply("550 no such user" if recipient == self.server.refused else "250 ok")
+                self.reply(self.server.refusals.get(recipient, "250 ok"))
             elif command.startswith("DATA"):
                 self.reply("354 go on")
                 self.server.received.append((recipient, self.read_message()))
-                if recipient == self.server.unconfirmed:
+                if recipient in self.server.unconfirmed:
                     return
                 self.reply("250 ok")
             elif command.startswith("QUIT"):
@@ -44,11 +46,11 @@ class Session(socketserver.StreamRequestHandler):
                 self.reply("250 ok")
 
 
-def send(*options, refused=None, unconfirmed=None):
+def send(*options, refusals={}, unconfirmed=()):
     """Returns the finished command, and each email that reached the relay with its recipient."""
     with socketserver.TCPServer(("127.0.0.1", 0), Session) as relay:
-        relay.received, relay.refused, relay.unconfirmed = [], refused, unconfirmed
-        threading.Thread(target=relay.serve_forever, daemon=True).start()
+        relay.received, relay.refusals, relay.unconfirmed = [], refusals, unconfirmed
+        threading.Thread(target=relay.serve_forever, args=[0.01], daemon=True).start()
         run = subprocess.run(
             [os.environ["PROGRAM"], "send", EXAMPLE, *options],
             env={"SMTP": f"127.0.0.1:{relay.server_address[1]}"},
@@ -72,7 +74,7 @@ run, received = send()
 assert run.returncode == 1 and received == []
 
 # A refused address doesn't hold up the others, and the advice sends just that one.
-run, received = send("--no-tls", refused=ACME)
+run, received = send("--no-tls", refusals={ACME: "550 no such user"})
 assert run.returncode == 1
 assert [to for to, _ in received] == [VALLEY, BRIGHT]
 assert f"{ACME}: not sent: the relay said 550 no such user\n" in run.stdout
@@ -81,8 +83,33 @@ assert run.returncode == 0
 assert [to for to, _ in received] == [ACME]
 
 # An email that wasn't confirmed is reported, and isn't sent again.
-run, received = send("--no-tls", unconfirmed=VALLEY)
+run, received = send("--no-tls", unconfirmed=[VALLEY])
 assert run.returncode == 1
 assert [to for to, _ in received] == [ACME, VALLEY, BRIGHT]
 assert f"{VALLEY}: may have been sent" in run.stdout
 assert run.stderr == "make-ready: the relay didn't confirm every email\n"
+
+# Whatever happens to each email, following the advice gets every one to the relay exactly once.
+OUTCOMES = {
+    "accepted": "sent",
+    "550 no": "not sent: the relay said 550 no",
+    "451 later": "not sent: the relay said 451 later",
+    "hung up": 'may have been sent: the relay didn\'t complete the step "end_of_data"',
+}
+for choice in itertools.product(OUTCOMES, repeat=len(NAMES)):
+    fates = dict(zip(NAMES, choice))
+    refusals = {to: fate for to, fate in fates.items() if fate[0].isdigit()}
+    unconfirmed = [to for to, fate in fates.items() if fate == "hung up"]
+    run, received = send("--no-tls", refusals=refusals, unconfirmed=unconfirmed)
+    assert run.stdout == "".join(f"{NAMES[to]} to {to}: {OUTCOMES[fates[to]]}\n" for to in NAMES)
+    assert run.returncode == (1 if refusals or unconfirmed else 0)
+    if refusals:
+        received += send("--no-tls", *run.stderr.split(" use ")[1].split())[1]
+    else:
+        assert "--only" not in run.stderr
+    assert sorted(to for to, _ in received) == sorted(NAMES), fates
+
+# A relay's reply can't clear the screen, ring the bell or rewrite its line.
+run, _ = send("--no-tls", refusals={ACME: "550 a\x1b[2Jb\x07c\x08d\x7fe\x9bf\u202eg"})
+shown = "a?[2Jb?c?d?e?f?g".replace("?", "\ufffd")
+assert f"{ACME}: not sent: the relay said 550 {shown}\n" in run.stdout
