@@ -211,6 +211,24 @@ test "send needs a relay" with scenarios {
   })
 }
 
+test "a login that can't be used safely is refused, and nothing is sent" with scenarios {
+  with_relay(() => {
+    since = checkpoint()
+    expect run_command("SMTP_LOGIN=dana:hunter2@other.example send survey.json") == CommandResult {
+      exit_code: 2,
+      stderr: "make-ready: mail: that sign-in is for another host, or has no password\n",
+    }
+
+    expect run_command("SMTP_LOGIN=dana:hunter2@127.0.0.1 send survey.json --no-tls")
+      == CommandResult {
+        exit_code: 2,
+        stderr: "make-ready: mail: with_login_from_env can't be used on a relay without TLS\n",
+      }
+
+    expect since.outgoing_calls("MAIL").is_empty()
+  })
+}
+
 test "a relay that's down is tried once, and what's left to send is named" with scenarios {
   expected = """
     notice-1-acme-cable to plant@acme.example: not sent: connection refused

@@ -1,11 +1,13 @@
 #!/usr/bin/env python3
-# Sends the example's emails through a small relay on this machine, which can refuse an address or
-# hang up without confirming an email.
+# Sends the example's emails through a small relay on this machine, which can refuse an address,
+# hang up without confirming an email, or ask for TLS and a login.
+import base64
 import email
 import itertools
 import os
 import pathlib
 import socketserver
+import ssl
 import subprocess
 import threading
 
@@ -27,11 +29,34 @@ class Session(socketserver.StreamRequestHandler):
                 return email.message_from_bytes(b"".join(lines))
             lines.append(line.removeprefix(b"."))
 
+    def start_tls(self):
+        context = ssl.SSLContext(ssl.PROTOCOL_TLS_SERVER)
+        context.load_cert_chain("relay.pem", "relay.key")
+        self.request = context.wrap_socket(self.request, server_side=True)
+        self.setup()
+
     def handle(self):
         self.reply("220 ready")
-        for line in self.rfile:
-            command = line.decode()
-            if command.startswith("RCPT"):
+        is_encrypted, may_send = False, self.server.password is None
+        while command := self.rfile.readline().decode():
+            if command.startswith("EHLO") and self.server.password:
+                self.reply("250-hello")
+                self.reply("250 AUTH PLAIN" if is_encrypted else "250 STARTTLS")
+            elif command.startswith("STARTTLS"):
+                self.reply("220 go on")
+                try:
+                    self.start_tls()
+                except OSError:  # The program doesn't trust the certificate.
+                    return
+                is_encrypted = True
+            elif command.startswith("AUTH PLAIN"):
+                _, user, password = base64.b64decode(command.split()[2]).decode().split("\0")
+                self.server.logins.append(f"{user}:{password}")
+                may_send = password == self.server.password
+                self.reply("235 welcome" if may_send else "535 wrong password")
+            elif command.startswith(("MAIL", "RCPT", "DATA")) and not may_send:
+                self.reply("530 sign in first")
+            elif command.startswith("RCPT"):
                 recipient = command.split("<")[1].split(">")[0]
                 self.reply(self.server.refusals.get(recipient, "250 ok"))
             elif command.startswith("DATA"):
@@ -45,21 +70,30 @@ class Session(socketserver.StreamRequestHandler):
             else:
                 self.reply("250 ok")
 
+    def finish(self):
+        super().finish()
+        self.request.close()
 
-def send(*options, refusals={}, unconfirmed=()):
-    """Returns the finished command, and each email that reached the relay with its recipient."""
+
+def send(*options, refusals={}, unconfirmed=(), password=None, env={}):
+    """Returns the finished command, and each email that reached the relay with its recipient.
+
+    With a password, the relay asks for TLS and a login. The command's `logins` are those it tried.
+    """
     with socketserver.TCPServer(("127.0.0.1", 0), Session) as relay:
-        relay.received, relay.refusals, relay.unconfirmed = [], refusals, unconfirmed
+        relay.refusals, relay.unconfirmed, relay.password = refusals, unconfirmed, password
+        relay.received, relay.logins = [], []
         threading.Thread(target=relay.serve_forever, args=[0.01], daemon=True).start()
         run = subprocess.run(
             [os.environ["PROGRAM"], "send", EXAMPLE, *options],
-            env={"SMTP": f"127.0.0.1:{relay.server_address[1]}"},
+            env={"SMTP": f"127.0.0.1:{relay.server_address[1]}", **env},
             capture_output=True,
             text=True,
             timeout=60,
         )
         relay.shutdown()
     print(run.stdout, run.stderr)
+    run.logins = relay.logins
     return run, relay.received
 
 
@@ -113,3 +147,31 @@ for choice in itertools.product(OUTCOMES, repeat=len(NAMES)):
 run, _ = send("--no-tls", refusals={ACME: "550 a\x1b[2Jb\x07c\x08d\x7fe\x9bf\u202eg"})
 shown = "a?[2Jb?c?d?e?f?g".replace("?", "\ufffd")
 assert f"{ACME}: not sent: the relay said 550 {shown}\n" in run.stdout
+
+# The rest needs TLS, so make a root for the program to trust, and a certificate for the relay.
+NEW_CERTIFICATE = "openssl req -x509 -newkey ec -pkeyopt ec_paramgen_curve:P-256 -nodes -days 2"
+for arguments in [
+    "-subj /CN=root -keyout root.key -out root.pem",
+    "-subj /CN=relay -keyout relay.key -out relay.pem -CA root.pem -CAkey root.key"
+    " -addext subjectAltName=IP:127.0.0.1 -addext basicConstraints=CA:FALSE",
+]:
+    subprocess.run(f"{NEW_CERTIFICATE} {arguments}".split(), check=True)
+TRUST = {"SSL_CERT_FILE": os.path.abspath("root.pem")}
+LOGIN = {"SMTP_LOGIN": "dana:hunter2@127.0.0.1"}
+
+# A relay that needs a login gets it, over TLS.
+run, received = send(password="hunter2", env=TRUST | LOGIN)
+assert run.returncode == 0 and set(run.logins) == {"dana:hunter2"}
+assert [to for to, _ in received] == [ACME, VALLEY, BRIGHT]
+
+# A wrong password is tried just once, isn't shown, and leaves every email to be sent again.
+run, received = send(password="other", env=TRUST | LOGIN)
+assert run.returncode == 1 and run.logins == ["dana:hunter2"] and received == []
+assert "hunter2" not in run.stdout + run.stderr
+assert run.stderr.endswith(" use " + " ".join(f"--only {name}" for name in NAMES.values()) + "\n")
+
+# Neither the password nor an email goes to a relay that isn't trusted, or in the clear.
+run, received = send(password="hunter2", env=LOGIN)
+assert run.returncode == 1 and run.logins == [] and received == []
+run, received = send(env=TRUST | LOGIN)
+assert run.returncode == 1 and run.logins == [] and received == []
