@@ -31,3 +31,5 @@
   needs replacement, and gets a separate notice if attachments of its own have to move.
 - `send` tries each email once. After a failure of the relay itself, such as a refused login, it tries
   no more. An email that may have been sent isn't among those that it suggests sending again.
+- If `send` can't print, as into a closed pipe, it sends no more and exits with 3. Its error says what
+  happened to the last email that it tried, and has the `--only` options for those that weren't sent.

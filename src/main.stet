@@ -6,7 +6,7 @@ import survey { Survey }
 import system
 import mailing/letters { Letter, letters_for }
 import mailing/outbox
-import mailing/sending { Mailer }
+import mailing/sending { Delivery, Mailer }
 import planner/planning { plan_survey }
 import survey/reading { read_survey }
 import ./report
@@ -60,32 +60,50 @@ fn send_emails(surveyed: Survey, options: SendOptions) {
     fail Failure.bad_input("{e}")
   }
 
-  var unsent = List<Text>(), has_unknown = false
+  send_letters(edit mailer, letters)
+}
+
+fn send_letters(edit mailer: Mailer, letters: [Letter]) {
+  var deliveries = List<Delivery>()
   for letter in letters {
-    outcome: Text = match mailer.send(letter) {
-      :sent => "sent"
-      :not_sent(reason) => {
-        unsent.push("--only {letter.name}")
-        "not sent: {reason}"
-      }
-      :unknown(reason) => {
-        has_unknown = true
-        "may have been sent: {reason}"
-      }
+    delivery = mailer.send(letter)
+    line = status_line(letter, delivery)
+    deliveries.push(delivery)
+
+    // Unlike `print`, this doesn't end the program at a closed pipe, which would lose the advice.
+    io.write_stdout("{line}\n") catch e {
+      advice = resend_advice(letters, deliveries).map(text => "; {text}") else ""
+      fail Failure.output_failed("the output is incomplete: {e}; {line}{advice}")
     }
-
-    print(
-      "{letter.name} to {letter.to.address.as_str()}: {printf.replace_control_chars(outcome)}\n"
-    )
   }
 
-  if not unsent.is_empty() {
-    fail Failure.undelivered("to send just what wasn't sent, use {unsent.join(" ")}")
-  }
-
-  if has_unknown {
+  if resend_advice(letters, deliveries) is some(advice) { fail Failure.undelivered(advice) }
+  if deliveries.any(delivery => delivery is :unknown(_)) {
     fail Failure.undelivered("the relay didn't confirm every email")
   }
+}
+
+fn status_line(letter: Letter, delivery: Delivery) -> Text {
+  outcome: Text = match delivery {
+    :sent => "sent"
+    :not_sent(reason) => "not sent: {reason}"
+    :unknown(reason) => "may have been sent: {reason}"
+  }
+
+  printf.replace_control_chars("{letter.name} to {letter.to.address.as_str()}: {outcome}")
+}
+
+// `deliveries` says what happened to the first letters, and the rest weren't tried.
+fn resend_advice(letters: [Letter], deliveries: [Delivery]) -> Text? {
+  var options = ""
+  for at, letter in letters {
+    if at >= deliveries.size or deliveries[at] is :not_sent(_) {
+      options.add(" --only {letter.name}")
+    }
+  }
+
+  if options.is_empty() { return none }
+  "to send just what wasn't sent, use{options}"
 }
 
 // Returns the letters with these names, or all of them if there are no names.

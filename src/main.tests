@@ -242,3 +242,18 @@ test "a relay that's down is tried once, and what's left to send is named" with 
       == CommandResult { exit_code: 1, stdout: expected, stderr: "make-ready: {advice}\n" }
   })
 }
+
+test "send stops when its output is lost, and says what happened and what's left" with scenarios {
+  with_relay(() => {
+    since = checkpoint()
+    process = start_command("send survey.json")
+    process.close_output()
+    expect process.wait_for_exit(1m) == 3
+    expect process.stderr().split_text("; ").list() == [
+      `make-ready: the output is incomplete: "standard output": it's closed`,
+      "notice-1-acme-cable to plant@acme.example: sent",
+      "to send just what wasn't sent, use --only notice-2-valley-telephone --only summary\n",
+    ]
+    expect since.outgoing_calls("MAIL").size == 1
+  })
+}
