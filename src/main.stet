@@ -11,6 +11,11 @@ import planner/planning { plan_survey }
 import survey/reading { read_survey }
 import ./report
 
+// The claims on `send_emails` and on what it calls cover all the mail that's sent.
+claim never uses network except [Mailer.send]
+claim never uses Mailer.send except [send_letters]
+claim never uses send_letters except [send_emails]
+
 // Plans the fewest attachment moves that make room for a new strand on each pole of a survey.
 data Options { command: Command }
 
@@ -55,6 +60,15 @@ fn write_emails(surveyed: Survey, folder: Path) {
 }
 
 fn send_emails(surveyed: Survey, options: SendOptions) {
+  // What's sent is the survey's letters, or those of them that were asked for.
+  claim before send_letters(_, letters) {
+    letters == letters_for(plan_survey(surveyed), surveyed)
+      .filter(letter => options.only.is_empty() or options.only.has(letter.name))
+  }
+
+  claim send_letters.calls.size <= 1
+  claim if succeeds { send_letters returned _ }
+
   letters = select(letters_for(plan_survey(surveyed), surveyed), options.only)
   var mailer = Mailer.from_env(surveyed.engineer, uses_tls: not options.no_tls) catch e {
     fail Failure.bad_input("{e}")
@@ -64,8 +78,30 @@ fn send_emails(surveyed: Survey, options: SendOptions) {
 }
 
 fn send_letters(edit mailer: Mailer, letters: [Letter]) {
+  // Each letter is tried once and in order, whoever it's for, and success means that all were sent.
+  claim before Mailer.send(_, letter) { letters.get(Mailer.send.calls.size) == letter }
+  claim if succeeds { Mailer.send.calls.size == letters.size }
+  claim if succeeds {
+    every Mailer.send(_, _) returned delivery { delivery is :sent }
+  }
+
+  // The advice goes by what really happened to each letter.
+  claim before resend_advice(all, outcomes) {
+    all == letters
+      and outcomes.size == Mailer.send.calls.size
+      and every at, outcome in outcomes { Mailer.send.calls[at].result == outcome }
+  }
+
+  // Each thing that's printed is one line with no ASCII control characters, whatever the relay
+  // says.
+  claim before io.write_stdout(line) {
+    line.size > 0 and every byte in line[..line.size - 1] { byte >= ' ' and byte != 127 }
+  }
+
   var deliveries = List<Delivery>()
   for letter in letters {
+    invariant every Mailer.send(_, _) returned delivery { deliveries.has(delivery) }
+
     delivery = mailer.send(letter)
     line = status_line(letter, delivery)
     deliveries.push(delivery)
@@ -95,8 +131,21 @@ fn status_line(letter: Letter, delivery: Delivery) -> Text {
 
 // `deliveries` says what happened to the first letters, and the rest weren't tried.
 fn resend_advice(letters: [Letter], deliveries: [Delivery]) -> Text? {
+  // It names just the letters that the relay can't have, so following it sends nothing twice.
+  spec unsent = range_list(0, letters.size).filter(at => not may_have_gone(at, deliveries))
+  claim (result is none) == unsent.is_empty()
+  claim if result is some(advice) {
+    advice == "to send just what wasn't sent, use" + unsent.flat_map(at => only_option(letters, at))
+  }
+
   var options = ""
   for at, letter in letters {
+    invariant options == range_list(0, at)
+      .filter(i => not may_have_gone(i, deliveries))
+      .flat_map(i => only_option(letters, i))
+    invariant options.is_empty()
+      == range_list(0, at).filter(i => not may_have_gone(i, deliveries)).is_empty()
+
     if at >= deliveries.size or deliveries[at] is :not_sent(_) {
       options.add(" --only {letter.name}")
     }
@@ -106,8 +155,21 @@ fn resend_advice(letters: [Letter], deliveries: [Delivery]) -> Text? {
   "to send just what wasn't sent, use{options}"
 }
 
+spec fn may_have_gone(at: Int, deliveries: [Delivery]) -> Bool {
+  deliveries.get(at) is some(:sent | :unknown(_))
+}
+
+spec fn only_option(letters: [Letter], at: Int) -> [u8] {
+  if letters.get(at) is some(letter) { " --only " + letter.name } else { [] }
+}
+
 // Returns the letters with these names, or all of them if there are no names.
 fn select(take letters: List<Letter>, names: [Text]) -> List<Letter> {
+  claim fails == names.any(name => not letters.any(letter => letter.name == name))
+  claim if succeeds {
+    result == letters.filter(letter => names.is_empty() or names.has(letter.name))
+  }
+
   for name in names {
     if not letters.any(letter => letter.name == name) {
       known = letters.map(letter => letter.name).join(", ")

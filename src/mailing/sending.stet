@@ -20,6 +20,24 @@ pub fn Mailer.from_env(sender: smtp.Mailbox, uses_tls: Bool) -> Mailer {
 
 // Makes one attempt, since a second could deliver the letter twice.
 pub fn Mailer.send(edit self, letter: Letter) -> Delivery {
+  // The relay gets this letter at most once, for its addressee alone.
+  claim mail.send.calls.size <= 1
+  claim before mail.send(_, message, _) {
+    message.to == [letter.to]
+      and message.cc.is_empty()
+      and message.bcc.is_empty()
+      and message.subject == letter.subject
+      and message.text == letter.text
+  }
+
+  // It's tried unless the relay has failed.
+  claim (mail.send called) == not old @has_relay_failed
+
+  // It's only called sent if the relay accepted it, and unsent if the relay can't have taken it.
+  claim (result is :sent) == (mail.send returned :accepted(_))
+  claim (result is :not_sent(_))
+    == (mail.send never called or mail.send returned :rejected(_) or mail.send returned :retry(_))
+
   // Trying a wrong password again for each letter could lock the account.
   if @has_relay_failed { return :not_sent("the relay failed earlier") }
 
