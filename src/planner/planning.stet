@@ -1,14 +1,14 @@
 // Plans every pole of a survey, and turns each arrangement into a list of moves.
 pub module
 
-import survey { Clearances, Pole, Survey }
+import survey { Clearances, Label, Pole, Survey }
 import ./arranging { Arrangement, arrange, count_moves, is_moved }
 
 // `pole` is the pole's number, and `owner` is a position in the survey's `attachers`.
-pub data Move { pole: Text, owner: Size, from: Int, to: Int }
+pub data Move { pole: Label, owner: Size, from: Int, to: Int }
 
 pub type Work = attach(strand: Int, moves: List<Move>) | replace
-pub data PolePlan { number: Text, work: Work }
+pub data PolePlan { number: Label, work: Work }
 
 // The poles are in the survey's order.
 pub data Plan { poles: List<PolePlan> }
@@ -80,8 +80,8 @@ pub fn Plan.moves(self) -> List<Move> {
 }
 
 // Returns the numbers of the poles that no arrangement fits on.
-pub fn Plan.replacements(self) -> List<Text> {
-  claim every number: Text {
+pub fn Plan.replacements(self) -> List<Label> {
+  claim every number: Label {
     result.has(number) == any pole in @poles { pole.number == number and pole.work is :replace }
   }
 

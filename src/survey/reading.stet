@@ -5,17 +5,10 @@ import json { Json }
 import scan
 import smtp
 import unicode
-import ./survey { Attachment, Clearance, Clearances, Height, Pole, Survey }
+import ./survey { Attachment, Clearance, Clearances, Height, Label, Pole, Survey }
 
 // `message` says what's wrong and where, for the engineer.
 pub data InvalidSurvey { message: Text }
-
-// Names and pole numbers go into emails and reports, where a line break could forge a row.
-type Label = Text where is_label(it), "can't be blank or have control characters"
-
-fn is_label(text: Str) -> Bool {
-  not unicode.trim(text).is_empty() and not text.chars.any(char => char.is_unsafe_to_print())
-}
 
 data SurveyFile is Json {
   engineer: ContactEntry,

@@ -2,6 +2,16 @@
 pub module
 
 import smtp
+import unicode
+
+// Names and pole numbers go into emails and reports, where a line break could forge a row.
+pub type Label = Text where is_label(it), "can't be blank or have control characters"
+
+pub fn is_label(text: Str) -> Bool {
+  claim if result { not text.has('\n') }
+
+  not unicode.trim(text).is_empty() and not text.chars.any(char => char.is_unsafe_to_print())
+}
 
 // A height above the ground, in inches.
 pub type Height = Int where it >= 0, "can't be negative"
@@ -19,7 +29,7 @@ pub data Attachment { owner: Size, height: Height }
 
 // The usable range includes both of its ends. Attachments are listed from the top down.
 pub data Pole {
-  number: Text,
+  number: Label,
   usable_from: Height,
   usable_to: Height,
   lowest_power: Height,
@@ -38,6 +48,8 @@ pub data Survey {
   poles: List<Pole>,
 }
   where new_attacher < attachers.size,
+    is_label(engineer.name),
+    attachers.all(attacher => is_label(attacher.name)),
     every pole in poles {
       pole.attachments.all(attachment => attachment.owner < attachers.size)
     }
