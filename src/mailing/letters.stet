@@ -2,8 +2,10 @@
 // summary.
 pub module
 
+part proofs/letters
+
 import smtp
-import survey { Survey }
+import survey { Survey, is_label }
 import unicode
 import planner/planning { Move, Plan }
 
@@ -57,36 +59,132 @@ pub fn Letter.to_mail(self, sender: smtp.Mailbox) -> smtp.Mail {
   smtp.Mail { sender, to: [@to], subject: @subject, text: @text }
 }
 
+// A letter's lines between its greeting and its signature, without the blank line beside each.
+spec fn body_of(text: [u8]) -> [List<u8>] {
+  lines = text.parts('\n')
+  if lines.size < 5 { [] } else { lines[2..lines.size - 3] }
+}
+
+spec fn words_in(line: [u8]) -> [List<u8>] { line.parts(' ').filter(word => word.size > 0) }
+
+// The line has the pole's number, which way to move, the old height and the new, and nothing else.
+spec fn is_row_for(line: [u8], move: Move) -> Bool {
+  direction: [u8] = if move.from < move.to { "raise" } else { "lower" }
+  line.starts_with(move.pole + " ")
+    and words_in(line[move.pole.size + 1..])
+      == [direction, signed_decimal(move.from), signed_decimal(move.to)]
+}
+
+// After a notice's request, its units, a blank line and the headings, it has one row for each move.
+spec fn lists_moves(text: [u8], moves: [Move]) -> Bool {
+  body = body_of(text)
+  body.size == 4 + moves.size and every at, move in moves { is_row_for(body[4 + at], move) }
+}
+
+fn compose(to: Str, body: [Text], from: Str) -> Text {
+  proved require not to.has('\n') and not from.has('\n')
+  proved require every line in body { not line.has('\n') }
+  claim body_of(result) == body
+
+  var text = "To {to}:\n\n"
+  proof parts_join("To " + to + ":", '\n', "\n")
+  for at, line in body {
+    invariant text.parts('\n') == ["To " + to + ":", ""] + body[..at] + [""]
+
+    proof line_is_added(text, line)
+    text.add("{line}\n")
+  }
+
+  proof line_is_added(text, "")
+  proof line_is_added(text + "\n", from)
+  text + "\n{from}\n"
+}
+
 fn notice(request: Request, surveyed: Survey) -> Letter {
   require request.owner < surveyed.attachers.size
   claim result.to == surveyed.attachers[request.owner]
+  claim lists_moves(result.text, request.moves)
 
   to = surveyed.attachers[request.owner]
   newcomer = surveyed.attachers[surveyed.new_attacher].name
   count = request.moves.size.with_noun("attachment", "attachments")
-  text = """
-    To {to.name}:
+  var body: List<Text> = [
+    "Please move {count} to make room for a new strand by {newcomer}.",
+    "Heights are in inches.",
+    "",
+  ]
+  body.append(table_of(request.moves))
 
-    Please move {count} to make room for a new strand by {newcomer}.
-    Heights are in inches.
-
-    {table_of(request.moves)}
-    {surveyed.engineer.name}
-
-    """
-
-  // The number keeps apart two attachers whose names have the same letters.
-  name = "notice-{request.owner + 1}{name_suffix(to.name)}"
-  Letter { name, to, subject: "Make-ready notice for {newcomer}: {count} to move", text }
+  Letter {
+    // The number keeps apart two attachers whose names have the same letters.
+    name: "notice-{request.owner + 1}{name_suffix(to.name)}",
+    to,
+    subject: "Make-ready notice for {newcomer}: {count} to move",
+    text: compose(to.name, body, surveyed.engineer.name),
+  }
 }
 
-fn table_of(moves: [Move]) -> Text {
-  var rows: List<List<Text>> = [["Pole", "Move", "Old height", "New height"]]
-  for move in moves {
-    rows.push([move.pole, move.direction(), "{move.from}", "{move.to}"])
+// The cells of one line of a notice's table.
+data Row { pole: Text, direction: Text, from: Text, to: Text }
+
+// The width of each column, as it's displayed.
+data Widths { pole: Int = 0, direction: Int = 0, from: Int = 0, to: Int = 0 }
+
+// Returns the line of headings, and then a line for each move.
+fn table_of(moves: [Move]) -> List<Text> {
+  claim result.size == moves.size + 1 and every line in result { not line.has('\n') }
+  claim every at, move in moves { is_row_for(result[at + 1], move) }
+
+  var rows: List<Row> = [
+    Row { pole: "Pole", direction: "Move", from: "Old height", to: "New height" },
+  ]
+  rows.append(moves.map(move => Row {
+    pole: move.pole,
+    direction: move.direction(),
+    from: "{move.from}",
+    to: "{move.to}",
+  }))
+
+  widths = Widths.of(rows)
+  rows.map(row => row.line(widths))
+}
+
+fn Widths.of(rows: [Row]) -> Widths {
+  var widths = Widths {}
+  for row in rows {
+    widths.pole = max(widths.pole, unicode.display_width(row.pole))
+    widths.direction = max(widths.direction, row.direction.size)
+    widths.from = max(widths.from, row.from.size)
+    widths.to = max(widths.to, row.to.size)
   }
 
-  unicode.format_table(rows, [:left, :left, :right, :right])
+  widths
+}
+
+// Words are aligned left, and heights right.
+fn Row.line(self, widths: Widths) -> Text {
+  claim result.has('\n')
+    == (@pole.has('\n') or @direction.has('\n') or @from.has('\n') or @to.has('\n'))
+  claim result.starts_with(@pole + " ")
+  claim words_in(result[@pole.size + 1..]) == words_in(@direction) + words_in(@from) + words_in(@to)
+
+  first = gap(widths.pole - unicode.display_width(@pole))
+  second = gap(widths.direction - @direction.size + widths.from - @from.size)
+  third = gap(widths.to - @to.size)
+  proof gap_parts_words(@from, third, @to)
+  proof gap_parts_words(@direction, second, @from + third + @to)
+  proof gap_parts_words([], first[1..], @direction + second + (@from + third + @to))
+  line = "{@pole}{first}{@direction}{second}{@from}{third}{@to}"
+  prove line[@pole.size + 1..] == [] + first[1..] + (@direction + second + (@from + third + @to))
+  line
+}
+
+// The spaces between two cells.
+fn gap(padding: Int) -> Text {
+  require padding >= 0
+  claim result.size >= 2 and every byte in result.bytes { byte == ' ' }
+
+  " ".repeat(padding + 2)
 }
 
 const max_suffix_bytes = 40  // File names can't be long, and the number already makes them unique.

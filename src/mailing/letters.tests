@@ -112,3 +112,20 @@ test "each move is on one row of one email, which goes to its owner" (owners: Li
 
   expect found.sorted() == expected.sorted()
 }
+
+fn library_table(moves: [Move]) -> Text {
+  var rows: List<List<Text>> = [["Pole", "Move", "Old height", "New height"]]
+  for move in moves {
+    rows.push([move.pole, move.direction(), "{move.from}", "{move.to}"])
+  }
+
+  unicode.format_table(rows, [:left, :left, :right, :right])
+}
+
+// The proofs say what's on each row, and leave its spacing open.
+test "a notice's columns line up as the library's do" (first: Move, others: List<Move>) {
+  wide = Move { pole: "電柱 7-é", owner: 0, from: 12_345_678_901, to: 216 }
+  for moves in [[first] + others, [first, wide] + others] {
+    expect table_of(moves).join("\n") + "\n" == library_table(moves)
+  }
+}

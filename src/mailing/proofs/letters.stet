@@ -1,0 +1,26 @@
+// Why text that's put together from lines or words comes apart into the same ones.
+part of letters
+
+proof fn line_is_added(text: [u8], line: [u8]) {
+  require text.size > 0, text[text.size - 1] == '\n', not line.has('\n')
+  claim (text + line + "\n").parts('\n')
+    == text.parts('\n')[..text.parts('\n').size - 1] + [line, ""]
+
+  before = text[..text.size - 1]
+  parts_join(before, '\n', [])
+  parts_join(before, '\n', line + "\n")
+  parts_join(line, '\n', [])
+  prove text == before + ['\n'] + []
+  prove text + line + "\n" == before + ['\n'] + (line + "\n")
+}
+
+proof fn gap_parts_words(left: [u8], spaces: [u8], right: [u8]) {
+  require spaces.size > 0, every byte in spaces { byte == ' ' }
+  decreases spaces.size
+  claim words_in(left + spaces + right) == words_in(left) + words_in(right)
+
+  rest = spaces[1..] + right
+  parts_join(left, ' ', rest)
+  prove left + spaces + right == left + [' '] + rest
+  if spaces.size > 1 { gap_parts_words([], spaces[1..], right) }
+}
