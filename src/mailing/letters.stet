@@ -22,6 +22,23 @@ pub fn letters_for(plan: Plan, surveyed: Survey) -> List<Letter> {
   claim every at, request in requests { result[at] == notice(request, surveyed) }
   claim result[requests.size].to == surveyed.attachers[surveyed.new_attacher]
 
+  // A notice's text lists all of its addressee's moves, and no others.
+  claim every at, request in requests {
+    result[at].to == surveyed.attachers[request.owner]
+      and lists_moves(result[at].text, plan.moves().filter(move => move.owner == request.owner))
+  }
+
+  // Nobody is left unaware of a move that the plan counts on.
+  claim every move in plan.moves() {
+    any letter in result {
+      letter.to == surveyed.attachers[move.owner]
+        and any line in body_of(letter.text) { is_row_for(line, move) }
+    }
+  }
+
+  // The summary's text names just the poles to replace.
+  claim lists_replacements(result[requests.size].text, plan)
+
   var letters =
     requests_for(plan.moves(), surveyed.attachers.size).map(request => notice(request, surveyed))
   letters.push(summary(plan, surveyed))
@@ -79,6 +96,18 @@ spec fn is_row_for(line: [u8], move: Move) -> Bool {
 spec fn lists_moves(text: [u8], moves: [Move]) -> Bool {
   body = body_of(text)
   body.size == 4 + moves.size and every at, move in moves { is_row_for(body[4 + at], move) }
+}
+
+// After a sentence and a blank line, the summary has one line for each pole to replace.
+spec fn lists_replacements(text: [u8], plan: Plan) -> Bool {
+  body = body_of(text)
+  replaced = plan.poles.filter(pole => pole.work is :replace)
+  if replaced.is_empty() {
+    return body == ["No pole needs replacement for your new strand."]
+  }
+
+  body.size == 2 + replaced.size
+    and every at, pole in replaced { body[2 + at] == "Pole " + pole.number }
 }
 
 fn compose(to: Str, body: [Text], from: Str) -> Text {
@@ -204,13 +233,18 @@ fn name_suffix(name: Str) -> Text {
 }
 
 fn summary(plan: Plan, surveyed: Survey) -> Letter {
+  claim result.to == surveyed.attachers[surveyed.new_attacher]
+  claim lists_replacements(result.text, plan)
+
   to = surveyed.attachers[surveyed.new_attacher]
   replacements = plan.replacements()
-  findings: Text = if replacements.is_empty() {
-    "No pole needs replacement for your new strand.\n"
+  var body = List<Text>()
+  if replacements.is_empty() {
+    body.push("No pole needs replacement for your new strand.")
   } else {
-    rows = replacements.map(number => "Pole {number}\n").join("")
-    "No arrangement fits your new strand on these poles, so they need replacement:\n\n{rows}"
+    body.push("No arrangement fits your new strand on these poles, so they need replacement:")
+    body.push("")
+    body.append(replacements.map(number => "Pole {number}"))
   }
 
   count = plan.poles.size.with_noun("pole", "poles")
@@ -218,6 +252,6 @@ fn summary(plan: Plan, surveyed: Survey) -> Letter {
     name: "summary",
     to,
     subject: "Make-ready summary: {replacements.size.with_commas()} of {count} to replace",
-    text: "To {to.name}:\n\n{findings}\n{surveyed.engineer.name}\n",
+    text: compose(to.name, body, surveyed.engineer.name),
   }
 }

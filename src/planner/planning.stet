@@ -51,6 +51,13 @@ fn moves_to(arrangement: Arrangement, pole: Pole) -> List<Move> {
   }
 
   claim every move in result { move.pole == pole.number and move.from != move.to }
+  claim every move in result {
+    any at, attachment in pole.attachments {
+      move.owner == attachment.owner
+        and move.from == attachment.height
+        and move.to == arrangement.heights[at]
+    }
+  }
 
   var moves = List<Move>()
   for at, attachment in pole.attachments {
