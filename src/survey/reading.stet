@@ -33,6 +33,46 @@ data PoleEntry is Json {
 pub fn read_survey(text: Str) -> Survey fails InvalidSurvey {
   // Reading is strict, so that a misspelled "safety_gap" isn't replaced by the default.
   file = json.decode_strict<SurveyFile>(text) catch e { fail invalid_json(text, e) }
+  to_survey(file)
+}
+
+fn to_survey(file: SurveyFile) -> Survey {
+  // The planner gets the file's clearances, and each of its poles as it was measured.
+  claim if succeeds {
+    result.clearances.spacing == file.spacing and result.clearances.safety_gap == file.safety_gap
+  }
+
+  claim if succeeds {
+    result.poles.size == file.poles.size
+      and every at, entry in file.poles { is_as_measured(result.poles[at], entry) }
+  }
+
+  // Each attachment belongs to the attacher that the file names for it.
+  claim if succeeds {
+    every at, entry in file.poles {
+      every listed in entry.attachments {
+        any attachment in result.poles[at].attachments {
+          attachment.height == listed.height
+            and unicode.name_key(file.attachers[attachment.owner].name)
+              == unicode.name_key(listed.owner)
+        }
+      }
+    }
+  }
+
+  // Each attacher has its own name and address, and the new one is the one that the file names.
+  claim if succeeds {
+    result.attachers.size == file.attachers.size and every at, entry in file.attachers {
+      result.attachers[at].name == entry.name
+        and smtp.Address.parse(entry.email) == result.attachers[at].address
+    }
+  }
+
+  claim if succeeds {
+    unicode.name_key(file.attachers[result.new_attacher].name)
+      == unicode.name_key(file.new_attacher)
+  }
+
   directory = Directory.of(file.attachers)
   var poles = List<Pole>(), numbers = Set<Text>()
   for entry in file.poles {
@@ -54,6 +94,18 @@ pub fn read_survey(text: Str) -> Survey fails InvalidSurvey {
   }
 }
 
+// The pole has the entry's number and limits, and an attachment at each of its heights.
+spec fn is_as_measured(pole: Pole, entry: PoleEntry) -> Bool {
+  pole.number == entry.number
+    and pole.usable_from == entry.usable_from
+    and pole.usable_to == entry.usable_to
+    and pole.lowest_power == entry.lowest_power
+    and is_permutation(
+      pole.attachments.map(attachment => attachment.height),
+      entry.attachments.map(listed => listed.height),
+    )
+}
+
 fn invalid_json(text: Str, error: json.Error) -> InvalidSurvey {
   // The reason for a syntax error or an unknown field already says where it is.
   reason: Text = "{error.reason}"
@@ -73,18 +125,33 @@ fn ContactEntry.to_mailbox(self) -> smtp.Mailbox {
 }
 
 fn PoleEntry.to_pole(self, directory: Directory) -> Pole {
+  claim if succeeds { is_as_measured(result, self) }
+  claim if succeeds {
+    every listed in @attachments {
+      any attachment in result.attachments {
+        attachment.height == listed.height
+          and directory.positions.get(unicode.name_key(listed.owner)) == attachment.owner
+      }
+    }
+  }
+
   if @usable_from > @usable_to {
     fail InvalidSurvey { message: "pole {@number}: usable_from is above usable_to" }
   }
 
   place = "pole {@number}"
   var attachments = List<Attachment>()
-  for entry in @attachments {
+  for at, entry in @attachments {
+    invariant attachments.map(attachment => attachment.height)
+      == @attachments[..at].map(listed => listed.height)
+
     attachments.push(Attachment { owner: directory.find(entry.owner, place), height: entry.height })
   }
 
   // The sort is stable, so of two at the same height, the first listed counts as the upper one.
+  spec unsorted = attachments
   attachments.sort_by(attachment => -attachment.height)
+  proof permutation_map(attachments, unsorted, attachment => attachment.height)
   Pole {
     number: @number,
     usable_from: @usable_from,
@@ -98,6 +165,12 @@ fn PoleEntry.to_pole(self, directory: Directory) -> Pole {
 type Directory { positions: Map<Text, Size> }
 
 fn Directory.of(attachers: [ContactEntry]) -> Directory {
+  claim if succeeds {
+    every key, position in result.positions {
+      position < attachers.size and unicode.name_key(attachers[position].name) == key
+    }
+  }
+
   var positions = Map<Text, Size>()
   for position, attacher in attachers {
     key = unicode.name_key(attacher.name)
