@@ -107,10 +107,15 @@ fn Space.of(pole: Pole, clearances: Clearances) -> Space? {
   Space { top, slack: Int(slack), clearances }
 }
 
-fn Space.highest(self, rank: Int) -> Int { @top - rank * @clearances.spacing }
+fn Space.highest(self, rank: Int) -> Int {
+  proved require 0 <= rank * @clearances.spacing <= @top
+
+  @top - rank * @clearances.spacing
+}
 
 fn Space.arrangement_at(self, levels: [Int], slot: Int) -> Arrangement {
   require 0 <= slot < levels.size
+  proved require is_allowed(levels, @slack) and (levels.size - 1) * @clearances.spacing <= @top
   claim has_levels(result, levels, slot, self)
 
   stack = List.filled_by(levels.size, rank => @highest(rank) - levels[rank])

@@ -49,6 +49,7 @@ internal fn closest_fit(wanted: [Int?], limit: Int) -> Fit {
   var costs: List<List<Cost>> = [List.filled(stops.size, Cost {})]
   for count, want in wanted {
     invariant is_table(costs, stops, wanted, count)
+    invariant every cost in costs[count] { is_cost_within(cost, count) }
 
     costs.push(next_row(costs[count], want, stops))
   }
@@ -85,7 +86,13 @@ fn useful_levels(wanted: [Int?], limit: Int) -> List<Int> {
 // Extends the table of costs by one item.
 fn next_row(previous: [Cost], want: Int?, stops: [Int]) -> List<Cost> {
   require previous.size == stops.size
+  proved require every cost in previous { is_cost_within(cost, 1 << 56) }
   claim row_follows(result, previous, want, stops)
+  claim every count: Size {
+    if every cost in previous { is_cost_within(cost, count) } {
+      every cost in result { is_cost_within(cost, count + 1) }
+    }
+  }
 
   var row = List<Cost>()
   for stop, level in stops {
@@ -97,6 +104,8 @@ fn next_row(previous: [Cost], want: Int?, stops: [Int]) -> List<Cost> {
 }
 
 fn Cost.plus(self, want: Int?, level: Int) -> Cost {
+  proved require is_cost_within(self, 1 << 56)
+
   wanted = want else return self
   if level == wanted { return self }
   Cost { misses: @misses + 1, distance: @distance + (i128(level) - wanted).abs() }
@@ -112,6 +121,8 @@ fn trace_back(
 ) -> List<Int> {
   proved require is_table(costs, stops, wanted, wanted.size) and is_rising(stops)
   proved require 0 <= count <= wanted.size and 0 <= stop < stops.size
+  decreases count + stop
+  claim terminates
   claim result.size == count and is_rising(result)
   claim every level in result { stops[0] <= level <= stops[stop] }
   claim count_misses(wanted, result) == costs[count][stop].misses

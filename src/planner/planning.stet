@@ -14,6 +14,10 @@ pub data PolePlan { number: Label, work: Work }
 pub data Plan { poles: List<PolePlan> }
 
 pub fn plan_survey(surveyed: Survey) -> Plan {
+  // Every survey gets a plan, however large its numbers are.
+  claim terminates
+  claim never panics except ["deep recursion"]
+
   claim result.poles.size == surveyed.poles.size
   claim every at, pole in surveyed.poles {
     result.poles[at] == plan_pole(pole, surveyed.clearances)
