@@ -179,6 +179,30 @@ test "write saves every email, even if they all have the same address" with scen
   })
 }
 
+test "an odd name can't redirect an email, or stop it from being sent or saved" with scenarios {
+  name: Text = each(
+    "Acme, Inc. <evil@other.example>",
+    "Bcc: evil@other.example",
+    "../..",
+    ".",
+    "é".repeat(900),
+  )
+  with_relay(() => {
+    write_file(
+      "survey.json",
+      example.utf8_lossy().replace("Acme Cable", name).replace("Dana Reyes", name),
+    )
+    since = checkpoint()
+    expect run_command("write survey.json out").exit_code == 0
+    expect run_command("send survey.json").exit_code == 0
+    expect since.outgoing_calls("MAIL").map(mail => copy (mail.text.words().get(1) else ""))
+      == ["plant@acme.example", "poles@valleytel.example", "build@bright.example"]
+    notice = since.outgoing_calls("MAIL")[0].body
+    expect gist(notice) == ["To {name}:"] + gists_for_one_address[0][1..]
+    expect notice.ends_with("\n{name}\n")
+  })
+}
+
 test "plan and write send nothing" with scenarios {
   with_relay(() => {
     since = checkpoint()
