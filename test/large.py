@@ -43,14 +43,24 @@ report = run("plan", "survey.json")
 strands = {pole: int(at) for pole, at in re.findall(r"Pole (\w+): new strand at (\d+)", report)}
 run("write", "survey.json", "emails")
 
-moves, replaced = {pole["number"]: [] for pole in poles}, set()
+moves, replaced, emailed = {pole["number"]: [] for pole in poles}, set(), []
 for path in pathlib.Path("emails").iterdir():
     message = email.message_from_bytes(path.read_bytes())
     owner = names[int(re.search(r"<(\d+)@", message["To"])[1])]
     text = message.get_payload(decode=True).decode()
     replaced.update(re.findall(r"Pole (P\d+)", text))
-    for pole, old, new in re.findall(r"(P\d+) +(?:raise|lower) +(\d+) +(\d+)", text):
+    for pole, way, old, new in re.findall(r"(P\d+) +(raise|lower) +(\d+) +(\d+)", text):
         moves[pole].append((owner, int(old), int(new)))
+        emailed.append((pole, f"{owner}: {way} from {old} to {new} in"))
+
+# The plan that the engineer reads has the same moves and replacements as the emails.
+printed = [
+    (pole, line.strip())
+    for pole, lines in re.findall(r"^Pole (\w+): .*\n((?:  .*\n)*)", report, re.MULTILINE)
+    for line in lines.splitlines()
+]
+assert sorted(printed) == sorted(emailed)
+assert set(re.findall(r"Pole (\w+): needs replacement", report)) == replaced
 
 for pole in poles:
     number, attachments = pole["number"], pole["attachments"]
