@@ -116,7 +116,6 @@ fn compose(to: Str, body: [Text], from: Str) -> Text {
   claim body_of(result) == body
 
   var text = "To {to}:\n\n"
-  proof parts_join("To " + to + ":", '\n', "\n")
   for at, line in body {
     invariant text.parts('\n') == ["To " + to + ":", ""] + body[..at] + [""]
 
@@ -124,7 +123,6 @@ fn compose(to: Str, body: [Text], from: Str) -> Text {
     text.add("{line}\n")
   }
 
-  proof line_is_added(text, "")
   proof line_is_added(text + "\n", from)
   text + "\n{from}\n"
 }
@@ -203,9 +201,7 @@ fn Row.line(self, widths: Widths) -> Text {
   proof gap_parts_words(@from, third, @to)
   proof gap_parts_words(@direction, second, @from + third + @to)
   proof gap_parts_words([], first[1..], @direction + second + (@from + third + @to))
-  line = "{@pole}{first}{@direction}{second}{@from}{third}{@to}"
-  prove line[@pole.size + 1..] == [] + first[1..] + (@direction + second + (@from + third + @to))
-  line
+  "{@pole}{first}{@direction}{second}{@from}{third}{@to}"
 }
 
 // The spaces between two cells.

@@ -5,13 +5,6 @@ proof fn line_is_added(text: [u8], line: [u8]) {
   require text.size > 0, text[text.size - 1] == '\n', not line.has('\n')
   claim (text + line + "\n").parts('\n')
     == text.parts('\n')[..text.parts('\n').size - 1] + [line, ""]
-
-  before = text[..text.size - 1]
-  parts_join(before, '\n', [])
-  parts_join(before, '\n', line + "\n")
-  parts_join(line, '\n', [])
-  prove text == before + ['\n'] + []
-  prove text + line + "\n" == before + ['\n'] + (line + "\n")
 }
 
 proof fn gap_parts_words(left: [u8], spaces: [u8], right: [u8]) {
@@ -21,6 +14,5 @@ proof fn gap_parts_words(left: [u8], spaces: [u8], right: [u8]) {
 
   rest = spaces[1..] + right
   parts_join(left, ' ', rest)
-  prove left + spaces + right == left + [' '] + rest
   if spaces.size > 1 { gap_parts_words([], spaces[1..], right) }
 }
