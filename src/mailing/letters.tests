@@ -89,6 +89,14 @@ test "any attacher's name gives a short, safe file name" {
   expect name_suffix("a".repeat(300)).size == max_suffix_bytes
 }
 
+// Otherwise, `--only` with the name of an email that wasn't sent could send another one twice.
+test "attachers whose names have the same letters get emails with different names" {
+  attachers = ["A&B", "A B", "summary"].map(name => mailbox(name, "ops@shared.example"))
+  plan = Plan { poles: [pole_with("A-1", [(0, 250, 252), (1, 230, 228), (2, 220, 216)])] }
+  expect letters_for(plan, Survey { ..parties(), attachers }).map(letter => letter.name)
+    == ["notice-1-a-b", "notice-2-a-b", "notice-3-summary", "summary"]
+}
+
 type Owner = Size where it < 3
 
 test "each move is on one row of one email, which goes to its owner" (owners: List<List<Owner>>) {
