@@ -50,19 +50,56 @@ The exit code is 0 on success, even if poles need replacement. It's 1 if an emai
 wasn't confirmed, 2 for a wrong survey, option or setting, and 3 if output couldn't be written.
 
 ## What's proved
-For every plan that the planner returns:
+**The survey.** Once its JSON is parsed and accepted, the planner gets the file's clearances and each
+pole's number, limits and attachment heights. Each attachment has the owner that the file names, each
+attacher has its own address, and the new attacher is the one named.
+
+**The plan.**
 - Every line is within the usable range and at least the safety gap below power, every two lines
   are at least the spacing apart, and the existing attachments keep their order.
-- No valid arrangement of a pole has fewer moves, and a pole is marked for replacement only if it
-  has no valid arrangement.
+- No valid arrangement of a pole has fewer moves, and a pole is marked for replacement if it has no
+  valid arrangement, and only then.
 - There's one move for each attachment whose height changes, and no other.
-- Each move is assigned to exactly one notice, which is addressed to its owner. Nobody is assigned
-  two notices or an empty one.
+- Planning ends, and can't crash unless it runs out of memory or stack.
+
+**The emails.**
+- Each attacher with moves has one notice, addressed to it, and nobody else has one.
+- A notice's table has one row for each of that attacher's moves, and no other. The row gives the
+  pole's number, raise or lower, the old height and the new, in that order.
+- The summary is addressed to the new attacher. It lists just the poles to replace, or says that
+  there are none.
+
+**Sending.** These stop at the mail library, and believe what it says the relay did.
+- `send` hands each email, or each that `--only` names, to the library at most once, with its text
+  unchanged and for its addressee alone. That holds even if several have the same address. Nothing
+  else in the program uses the network.
+- Sending succeeds only if the relay accepted every one of them.
+- The `--only` options that are worked out name just the emails that the relay can't have taken, and
+  never one that was sent or may have been.
+- The line that's printed for an email has no ASCII control characters, whatever the relay replies.
 
 ## What's only tested
-- Reading the survey, wording the report and the emails, and saving and sending them. Signing in to
-  a relay is left to the mail library, and isn't tested here.
+- Parsing the JSON and the command line, which surveys are accepted, the default clearances, and
+  which of two attachments at the same height is the upper. Names are compared, and addresses parsed,
+  by libraries that the proofs take as they are.
 - The choice among arrangements with equally few moves, against a search of every arrangement on
   small poles.
-- That planning finishes without a crash. One test plans 20,000 poles and carries out the emailed
-  moves. The time for a pole grows with the cube of its attachments, to several seconds for 1,000.
+- What `plan` prints. One test plans 20,000 poles, compares the printed plan with the saved emails,
+  and carries out their moves.
+- The rest of an email: its subject, sender, greeting, sentences, headings and alignment, and that no
+  two have the same name.
+- Encoding the emails, and saving all or none of them.
+- That `send` gets every email to a working relay, and its messages and exit codes, including that it
+  prints the `--only` options. A relay on this machine accepts, refuses, defers or hangs up on each
+  email, in every combination.
+- TLS and signing in, including that a wrong password is tried once, and that no password goes to a
+  relay that's untrusted or unencrypted. That test needs `openssl`.
+- That nothing outside the planner crashes.
+
+## What's checked at run time
+Whenever a survey is built, heights can't be negative, clearances are at least 1, attachments are
+sorted from the top down, owners are among the attachers, and names and pole numbers have no control
+characters. The proofs about the plan and the emails start from those facts.
+
+The time for a pole isn't limited. It grows with the cube of its attachments, to several seconds for
+1,000.
