@@ -51,8 +51,8 @@ wasn't confirmed, 2 for a wrong survey, option or setting, and 3 if output could
 
 ## What's proved
 **The survey.** Once its JSON is parsed and accepted, the planner gets the file's clearances and each
-pole's number, limits and attachment heights. Each attachment has the owner that the file names, each
-attacher has its own address, and the new attacher is the one named.
+pole's number, limits and attachment heights. Each owner that the file names at a height has an
+attachment there, each attacher has the address given for it, and the new attacher is the one named.
 
 **The plan.**
 - Every line is within the usable range and at least the safety gap below power, every two lines
@@ -80,7 +80,7 @@ attacher has its own address, and the new attacher is the one named.
 
 ## What's only tested
 - Parsing the JSON and the command line, which surveys are accepted, the default clearances, and
-  which of two attachments at the same height is the upper. Names are compared, and addresses parsed,
+  which of several attachments at the same height is whose. Names are compared, and addresses parsed,
   by libraries that the proofs take as they are.
 - The choice among arrangements with equally few moves, against a search of every arrangement on
   small poles.
