@@ -1,15 +1,17 @@
 #!/usr/bin/env python3
 # Sends the example's emails through a small relay on this machine, which can refuse an address,
-# hang up without confirming an email, or ask for TLS and a login.
+# hang up without confirming an email, stall until the program is stopped, or ask for TLS and a login.
 import base64
 import email
 import itertools
 import os
 import pathlib
+import signal
 import socketserver
 import ssl
 import subprocess
 import threading
+import types
 
 EXAMPLE = pathlib.Path(__file__).parent.parent / "examples" / "survey.json"
 ACME, VALLEY, BRIGHT = "plant@acme.example", "poles@valleytel.example", "build@bright.example"
@@ -35,7 +37,16 @@ class Session(socketserver.StreamRequestHandler):
         self.request = context.wrap_socket(self.request, server_side=True)
         self.setup()
 
+    def stalls_at(self, step):
+        """If this is where the program is to be stopped, signals it and waits for it to hang up."""
+        if self.server.stall != (self.server.connections, step):
+            return False
+        self.server.program.send_signal(self.server.stop_signal)
+        self.rfile.read()
+        return True
+
     def handle(self):
+        self.server.connections += 1
         self.reply("220 ready")
         is_encrypted, may_send = False, self.server.password is None
         while command := self.rfile.readline().decode():
@@ -62,7 +73,7 @@ class Session(socketserver.StreamRequestHandler):
             elif command.startswith("DATA"):
                 self.reply("354 go on")
                 self.server.received.append((recipient, self.read_message()))
-                if recipient in self.server.unconfirmed:
+                if recipient in self.server.unconfirmed or self.stalls_at("end of data"):
                     return
                 self.reply("250 ok")
             elif command.startswith("QUIT"):
@@ -75,26 +86,40 @@ class Session(socketserver.StreamRequestHandler):
         self.request.close()
 
 
-def send(*options, refusals={}, unconfirmed=(), password=None, env={}):
+def send(*options, refusals={}, unconfirmed=(), password=None, env={}, stall=None, stop_signal=None):
     """Returns the finished command, and each email that reached the relay with its recipient.
 
     With a password, the relay asks for TLS and a login. The command's `logins` are those it tried.
+    `stall` is the number of a connection and a step of it, at which the command gets `stop_signal`.
     """
     with socketserver.TCPServer(("127.0.0.1", 0), Session) as relay:
         relay.refusals, relay.unconfirmed, relay.password = refusals, unconfirmed, password
-        relay.received, relay.logins = [], []
-        threading.Thread(target=relay.serve_forever, args=[0.01], daemon=True).start()
-        run = subprocess.run(
+        relay.stall, relay.stop_signal = stall, stop_signal
+        relay.received, relay.logins, relay.connections = [], [], 0
+        relay.program = subprocess.Popen(
             [os.environ["PROGRAM"], "send", EXAMPLE, *options],
             env={"SMTP": f"127.0.0.1:{relay.server_address[1]}", **env},
-            capture_output=True,
+            stdout=subprocess.PIPE,
+            stderr=subprocess.PIPE,
             text=True,
-            timeout=60,
         )
+        threading.Thread(target=relay.serve_forever, args=[0.01], daemon=True).start()
+        try:
+            stdout, stderr = relay.program.communicate(timeout=60)
+        finally:
+            relay.program.kill()
         relay.shutdown()
-    print(run.stdout, run.stderr)
-    run.logins = relay.logins
+    print(stdout, stderr)
+    run = types.SimpleNamespace(
+        returncode=relay.program.returncode, stdout=stdout, stderr=stderr, logins=relay.logins
+    )
     return run, relay.received
+
+
+# The program would inherit an ignored signal, as under nohup, but it doesn't inherit a handler.
+STOP_SIGNALS = [signal.SIGINT, signal.SIGTERM, signal.SIGHUP]
+for stop_signal in STOP_SIGNALS:
+    signal.signal(stop_signal, signal.default_int_handler)
 
 
 # Each attacher gets its own email.
@@ -142,6 +167,17 @@ for choice in itertools.product(OUTCOMES, repeat=len(NAMES)):
     else:
         assert "--only" not in run.stderr
     assert sorted(to for to, _ in received) == sorted(NAMES), fates
+
+# Ctrl-C while the relay is slow to confirm an email doesn't hide that the relay has it.
+run, received = send("--no-tls", stall=(2, "end of data"), stop_signal=signal.SIGINT)
+assert [to for to, _ in received] == [ACME, VALLEY]
+assert run.stdout.splitlines() == [
+    f"notice-1-acme-cable to {ACME}: sent",
+    f"notice-2-valley-telephone to {VALLEY}: may have been sent: interrupted",
+    f"summary to {BRIGHT}: not sent: interrupted",
+]
+assert run.stderr == "make-ready: to send just what wasn't sent, use --only summary\n"
+assert run.returncode == -signal.SIGINT
 
 # A relay's reply can't clear the screen, ring the bell or rewrite its line.
 run, _ = send("--no-tls", refusals={ACME: "550 a\x1b[2Jb\x07c\x08d\x7fe\x9bf\u202eg"})
