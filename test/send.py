@@ -47,9 +47,13 @@ class Session(socketserver.StreamRequestHandler):
 
     def handle(self):
         self.server.connections += 1
+        if self.stalls_at("greeting"):
+            return
         self.reply("220 ready")
         is_encrypted, may_send = False, self.server.password is None
         while command := self.rfile.readline().decode():
+            if self.stalls_at(command[:4]):
+                return
             if command.startswith("EHLO") and self.server.password:
                 self.reply("250-hello")
                 self.reply("250 AUTH PLAIN" if is_encrypted else "250 STARTTLS")
@@ -178,6 +182,20 @@ assert run.stdout.splitlines() == [
 ]
 assert run.stderr == "make-ready: to send just what wasn't sent, use --only summary\n"
 assert run.returncode == -signal.SIGINT
+
+# Whichever signal stops it, and whenever, it tells the truth about each email and starts no other.
+# Following its advice then gets every one to the relay exactly once.
+STEPS = ["greeting", "EHLO", "MAIL", "RCPT", "DATA", "end of data"]  # Each reply that it waits for.
+for stop_signal, number, step in itertools.product(STOP_SIGNALS, [1, 2, 3], STEPS):
+    run, received = send("--no-tls", stall=(number, step), stop_signal=stop_signal)
+    at_stall = "may have been sent" if step == "end of data" else "not sent"
+    outcomes = ["sent"] * (number - 1) + [at_stall] + ["not sent"] * (len(NAMES) - number)
+    case = stop_signal, number, step
+    assert [line.split(": ")[1] for line in run.stdout.splitlines()] == outcomes, case
+    assert run.returncode == -stop_signal, case
+    if "not sent" in outcomes:
+        received += send("--no-tls", *run.stderr.split(" use ")[1].split())[1]
+    assert [to for to, _ in received] == list(NAMES), case
 
 # A relay's reply can't clear the screen, ring the bell or rewrite its line.
 run, _ = send("--no-tls", refusals={ACME: "550 a\x1b[2Jb\x07c\x08d\x7fe\x9bf\u202eg"})
