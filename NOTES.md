@@ -33,3 +33,5 @@
   no more. An email that may have been sent isn't among those that it suggests sending again.
 - If `send` can't print, as into a closed pipe, it sends no more and exits with 3. Its error says what
   happened to the last email that it tried, and has the `--only` options for those that weren't sent.
+- SIGTERM and SIGHUP stop `send` as Ctrl-C does. It doesn't wait for the relay, so an email that's
+  still unconfirmed is reported as "may have been sent". After its report, it ends by that signal.

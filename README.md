@@ -44,7 +44,8 @@ needs a login. TLS is required, unless the relay is on this machine and you add 
     SMTP=log out/make-ready send examples/survey.json --only notice-1-acme-cable --only summary
 
 `send` says what happened to each email, and keeps no record, so running it again sends them again.
-If some weren't sent, it prints the `--only` options that send just those.
+If some weren't sent, it prints the `--only` options that send just those. Ctrl-C stops the
+sending, and it still reports on every email.
 
 The exit code is 0 on success, even if poles need replacement. It's 1 if an email wasn't sent or
 wasn't confirmed, 2 for a wrong survey, option or setting, and 3 if output couldn't be written.
@@ -91,7 +92,7 @@ attachment there, each attacher has the address given for it, and the new attach
 - Encoding the emails, and saving all or none of them.
 - That `send` gets every email to a working relay, and its messages and exit codes, including that it
   prints the `--only` options. A relay on this machine accepts, refuses, defers or hangs up on each
-  email, in every combination.
+  email, in every combination. Another test interrupts `send` at each step of each email.
 - TLS and signing in, including that a wrong password is tried once, and that no password goes to a
   relay that's untrusted or unencrypted. That test needs `openssl`.
 - That nothing outside the planner crashes.

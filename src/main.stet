@@ -2,6 +2,7 @@
 import cli
 import io
 import printf
+import sockets
 import survey { Survey }
 import system
 import mailing/letters { Letter, letters_for }
@@ -107,7 +108,8 @@ fn send_letters(edit mailer: Mailer, letters: [Letter]) {
     deliveries.push(delivery)
 
     // Unlike `print`, this doesn't end the program at a closed pipe, which would lose the advice.
-    io.write_stdout("{line}\n") catch e {
+    // It's a cleanup so that it still prints after Ctrl-C.
+    as_cleanup(() => io.write_stdout("{line}\n")) catch e {
       advice = resend_advice(letters, deliveries).map(text => "; {text}") else ""
       fail Failure.output_failed("the output is incomplete: {e}; {line}{advice}")
     }
@@ -185,7 +187,13 @@ fn run(command: Command) {
   match command {
     :plan(file) => print_plan(load_survey(file.path()))
     :write(file, folder) => write_emails(load_survey(file.path()), folder.path())
-    :send(file, options) => send_emails(load_survey(file.path()), options)
+    :send(file, options) => {
+      surveyed = load_survey(file.path())
+
+      // A signal makes each send that's left give up at once, so every email is still reported. If
+      // that's a failure, the program ends by the signal once it has said so.
+      _ = sockets.until_signal([:int, :term, :hup], 5s, () => send_emails(surveyed, options))
+    }
   }
 }
 

@@ -3,6 +3,7 @@ pub module
 
 import settings
 import smtp
+import tasks
 import server/mail
 import ./letters { Letter }
 
@@ -54,6 +55,7 @@ pub fn Mailer.send(edit self, letter: Letter) -> Delivery {
 
 // The text may come from the relay, so it has to be escaped before it's shown.
 fn reason_in(receipt: mail.Receipt) -> Text {
+  if receipt.code == 0 and tasks.is_canceled() { return "interrupted" }
   if receipt.connect_error is some(problem) { return "{problem}" }
   if receipt.code != 0 {
     return "the relay said {receipt.code} {receipt.message}".trim()
