@@ -135,6 +135,7 @@ assert b"P-102  raise         244         246" in received[0][1].get_payload(dec
 # Nothing goes in the clear unless that was asked for.
 run, received = send()
 assert run.returncode == 1 and received == []
+assert f"{ACME}: not sent: the relay doesn't offer TLS\n" in run.stdout
 
 # A refused address doesn't hold up the others, and the advice sends just that one.
 run, received = send("--no-tls", refusals={ACME: "550 no such user"})
