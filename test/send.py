@@ -56,7 +56,7 @@ class Session(socketserver.StreamRequestHandler):
                 return
             if command.startswith("EHLO") and self.server.password:
                 self.reply("250-hello")
-                self.reply("250 AUTH PLAIN" if is_encrypted else "250 STARTTLS")
+                self.reply(f"250 {self.server.sign_in}" if is_encrypted else "250 STARTTLS")
             elif command.startswith("STARTTLS"):
                 self.reply("220 go on")
                 try:
@@ -90,7 +90,16 @@ class Session(socketserver.StreamRequestHandler):
         self.request.close()
 
 
-def send(*options, refusals={}, unconfirmed=(), password=None, env={}, stall=None, stop_signal=None):
+def send(
+    *options,
+    refusals={},
+    unconfirmed=(),
+    password=None,
+    sign_in="AUTH PLAIN",
+    env={},
+    stall=None,
+    stop_signal=None,
+):
     """Returns the finished command, and each email that reached the relay with its recipient.
 
     With a password, the relay asks for TLS and a login. The command's `logins` are those it tried.
@@ -98,7 +107,7 @@ def send(*options, refusals={}, unconfirmed=(), password=None, env={}, stall=Non
     """
     with socketserver.TCPServer(("127.0.0.1", 0), Session) as relay:
         relay.refusals, relay.unconfirmed, relay.password = refusals, unconfirmed, password
-        relay.stall, relay.stop_signal = stall, stop_signal
+        relay.sign_in, relay.stall, relay.stop_signal = sign_in, stall, stop_signal
         relay.received, relay.logins, relay.connections = [], [], 0
         relay.program = subprocess.Popen(
             [os.environ["PROGRAM"], "send", EXAMPLE, *options],
@@ -230,3 +239,15 @@ run, received = send(password="hunter2", env=LOGIN)
 assert run.returncode == 1 and run.logins == [] and received == []
 run, received = send(env=TRUST | LOGIN)
 assert run.returncode == 1 and run.logins == [] and received == []
+
+# Whatever the relay lacks, the reason says so, and doesn't quote its friendly hello.
+for lacking in [
+    {},
+    {"password": "hunter2", "sign_in": "SIZE 100000"},
+    {"password": "hunter2", "sign_in": "AUTH XOAUTH2"},
+    {"password": "hunter2", "sign_in": "AUTH GSSAPI NTLM"},
+]:
+    run, received = send(env=TRUST | LOGIN, **lacking)
+    assert run.returncode == 1 and run.logins == [] and received == []
+    reason = "the relay doesn't offer both TLS and signing in with a password"
+    assert f"{ACME}: not sent: {reason}\n" in run.stdout, lacking
