@@ -57,6 +57,13 @@ pub fn Mailer.send(edit self, letter: Letter) -> Delivery {
 fn reason_in(receipt: mail.Receipt) -> Text {
   if receipt.code == 0 and tasks.is_canceled() { return "interrupted" }
   if receipt.connect_error is some(problem) { return "{problem}" }
+
+  // The relay's hello went well, so what ended the send is something that it left out.
+  if receipt.stage is :hello and receipt.code == 250 {
+    if not settings.has("SMTP_LOGIN") { return "the relay doesn't offer TLS" }
+    return "the relay doesn't offer both TLS and signing in with a password"
+  }
+
   if receipt.code != 0 {
     return "the relay said {receipt.code} {receipt.message}".trim()
   }
