@@ -207,6 +207,10 @@ for stop_signal, number, step in itertools.product(STOP_SIGNALS, [1, 2, 3], STEP
         received += send("--no-tls", *run.stderr.split(" use ")[1].split())[1]
     assert [to for to, _ in received] == list(NAMES), case
 
+# A reply of several lines is shown on one.
+run, _ = send("--no-tls", refusals={ACME: "550-no such user.\r\n550-Check it,\r\n550 and try again."})
+assert f"{ACME}: not sent: the relay said 550 no such user. Check it, and try again.\n" in run.stdout
+
 # A relay's reply can't clear the screen, ring the bell or rewrite its line.
 run, _ = send("--no-tls", refusals={ACME: "550 a\x1b[2Jb\x07c\x08d\x7fe\x9bf\u202eg"})
 shown = "a?[2Jb?c?d?e?f?g".replace("?", "\ufffd")
