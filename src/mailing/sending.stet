@@ -65,7 +65,7 @@ fn reason_in(receipt: mail.Receipt) -> Text {
   }
 
   if receipt.code != 0 {
-    return "the relay said {receipt.code} {receipt.message}".trim()
+    return "the relay said {receipt.code} {receipt.message.lines().join(" ")}".trim()
   }
 
   "the relay didn't complete the step \"{receipt.stage.name}\""
