@@ -226,6 +226,15 @@ test "--only sends the named emails, and nothing if a name is wrong" with scenar
   })
 }
 
+test "with SMTP=log, an email isn't reported as sent" with scenarios {
+  with_example(() => {
+    preview = run_command("SMTP=log send survey.json --only summary")
+    expect preview.stdout == "summary to build@bright.example: only printed, since SMTP is log\n"
+    expect preview.stderr.contains("Pole P-103")
+    expect preview.exit_code == 0
+  })
+}
+
 test "send needs a relay" with scenarios {
   with_example(() => {
     expect run_command("send survey.json") == CommandResult {
