@@ -235,6 +235,17 @@ test "with SMTP=log, an email isn't reported as sent" with scenarios {
   })
 }
 
+test "however it's run, send says sent for just the emails that reach the relay" with scenarios {
+  setting: Text = each("", "SMTP=log ", "SMTP=log SMTP_LOGIN=dana:hunter2@127.0.0.1 ")
+  options: Text = each("", " --only summary", " --only notice-1-acme-cable --only summary")
+  with_relay(() => {
+    since = checkpoint()
+    lines = run_command("{setting}send survey.json{options}").stdout.lines().map(line => copy line)
+    expect not lines.is_empty()
+    expect lines.count(line => line.ends_with(": sent")) == since.outgoing_calls("MAIL").size
+  })
+}
+
 test "send needs a relay" with scenarios {
   with_example(() => {
     expect run_command("send survey.json") == CommandResult {
