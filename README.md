@@ -38,7 +38,7 @@ To look them over, save them as .eml files, in a folder that's new or empty:
 
 To send them, set `SMTP` to your relay's `HOST:PORT`, and `SMTP_LOGIN` to `user:password@HOST` if it
 needs a login. TLS is required, unless the relay is on this machine and you add `--no-tls`. With
-`SMTP=log`, each email is only printed, though it's reported as sent:
+`SMTP=log`, each email is only printed, which counts as success:
 
     SMTP=log out/make-ready send examples/survey.json
     SMTP=log out/make-ready send examples/survey.json --only notice-1-acme-cable --only summary
@@ -74,7 +74,8 @@ attachment there, each attacher has the address given for it, and the new attach
 - `send` hands each email, or each that `--only` names, to the library at most once, with its text
   unchanged and for its addressee alone. That holds even if several have the same address. Nothing
   else in the program uses the network.
-- Sending succeeds only if the relay accepted every one of them.
+- Sending succeeds only if the relay accepted every one of them, or with `SMTP=log`, if all were
+  printed. Recognizing `SMTP=log` is only tested.
 - The `--only` options that are worked out name just the emails that the relay can't have taken, and
   never one that was sent or may have been.
 - The line that's printed for an email has no ASCII control characters, whatever the relay replies.

@@ -79,11 +79,12 @@ fn send_emails(surveyed: Survey, options: SendOptions) {
 }
 
 fn send_letters(edit mailer: Mailer, letters: [Letter]) {
-  // Each letter is tried once and in order, whoever it's for, and success means that all were sent.
+  // Each letter is tried once and in order, whoever it's for, and success means that all were sent,
+  // or printed if SMTP is log.
   claim before Mailer.send(_, letter) { letters.get(Mailer.send.calls.size) == letter }
   claim if succeeds { Mailer.send.calls.size == letters.size }
   claim if succeeds {
-    every Mailer.send(_, _) returned delivery { delivery is :sent }
+    every Mailer.send(_, _) returned delivery { delivery is :sent | :printed }
   }
 
   // The advice goes by what really happened to each letter.
@@ -115,15 +116,15 @@ fn send_letters(edit mailer: Mailer, letters: [Letter]) {
     }
   }
 
-  if resend_advice(letters, deliveries) is some(advice) { fail Failure.undelivered(advice) }
-  if deliveries.any(delivery => delivery is :unknown(_)) {
-    fail Failure.undelivered("the relay didn't confirm every email")
-  }
+  if deliveries.all(delivery => delivery is :sent | :printed) { return }
+  problem = resend_advice(letters, deliveries) else "the relay didn't confirm every email"
+  fail Failure.undelivered(problem)
 }
 
 fn status_line(letter: Letter, delivery: Delivery) -> Text {
   outcome: Text = match delivery {
     :sent => "sent"
+    :printed => "only printed, since SMTP is log"
     :not_sent(reason) => "not sent: {reason}"
     :unknown(reason) => "may have been sent: {reason}"
   }
@@ -148,7 +149,7 @@ fn resend_advice(letters: [Letter], deliveries: [Delivery]) -> Text? {
     invariant options.is_empty()
       == range_list(0, at).filter(i => not may_have_gone(i, deliveries)).is_empty()
 
-    if at >= deliveries.size or deliveries[at] is :not_sent(_) {
+    if at >= deliveries.size or deliveries[at] is :not_sent(_) | :printed {
       options.add(" --only {letter.name}")
     }
   }

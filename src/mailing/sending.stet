@@ -7,16 +7,24 @@ import tasks
 import server/mail
 import ./letters { Letter }
 
-// `unknown` means that the relay may have taken the letter, but didn't say so.
-pub type Delivery = sent | not_sent(reason: Text) | unknown(reason: Text)
+pub type Delivery =
+  | sent
+  | printed  // SMTP is log, so there's no relay
+  | not_sent(reason: Text)
+  | unknown(reason: Text)  // the relay may have taken the letter, but didn't say so
 
-pub unique type Mailer { relay: mail.Relay, sender: smtp.Mailbox, has_relay_failed: Bool = false }
+pub unique type Mailer {
+  relay: mail.Relay,
+  sender: smtp.Mailbox,
+  only_prints: Bool,
+  has_relay_failed: Bool = false,
+}
 
 // Reads the relay's HOST:PORT from SMTP, and its login, if it needs one, from SMTP_LOGIN.
 pub fn Mailer.from_env(sender: smtp.Mailbox, uses_tls: Bool) -> Mailer {
   var relay = if uses_tls { mail.relay("SMTP") } else { mail.relay_plain("SMTP") }
   if settings.has("SMTP_LOGIN") { relay = relay.with_login_from_env("SMTP_LOGIN") }
-  Mailer { relay, sender }
+  Mailer { relay, sender, only_prints: settings.text("SMTP") is some(name) and name == "log" }
 }
 
 // Makes one attempt, since a second could deliver the letter twice.
@@ -35,7 +43,8 @@ pub fn Mailer.send(edit self, letter: Letter) -> Delivery {
   claim (mail.send called) == not old @has_relay_failed
 
   // It's only called sent if the relay accepted it, and unsent if the relay can't have taken it.
-  claim (result is :sent) == (mail.send returned :accepted(_))
+  claim (result is :sent) == (mail.send returned :accepted(_) and not @only_prints)
+  claim (result is :printed) == (mail.send returned :accepted(_) and @only_prints)
   claim (result is :not_sent(_))
     == (mail.send never called or mail.send returned :rejected(_) or mail.send returned :retry(_))
 
@@ -43,7 +52,7 @@ pub fn Mailer.send(edit self, letter: Letter) -> Delivery {
   if @has_relay_failed { return :not_sent("the relay failed earlier") }
 
   match mail.send(@relay, letter.to_mail(@sender), mail.Options {}) {
-    :accepted(_) => :sent
+    :accepted(_) => if @only_prints { :printed } else { :sent }
     :partly_accepted(_) => panic("a letter has just one recipient")
     :outcome_unknown(receipt) => :unknown(reason_in(receipt))
     :rejected(receipt) | :retry(receipt) => {
