@@ -57,7 +57,9 @@ attachment there, each attacher has the address given for it, and the new attach
 
 **The plan.**
 - Every line is within the usable range and at least the safety gap below power, every two lines
-  are at least the spacing apart, and the existing attachments keep their order.
+  are at least the spacing apart, and the existing communications attachments keep their order.
+  That's once all of the moves are made. On the way, a line may pass another that hasn't moved yet,
+  or the power if it was surveyed above it (see NOTES.md).
 - No valid arrangement of a pole has fewer moves, and a pole is marked for replacement if it has no
   valid arrangement, and only then.
 - There's one move for each attachment whose height changes, and no other.

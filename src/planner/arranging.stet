@@ -48,7 +48,7 @@ pub fn arrange(pole: Pole, clearances: Clearances) -> Arrangement? {
     }
   }
 
-  // No crew has to take its line past another, going by the heights and not by the list's order.
+  // The attachments end up in the same order, going by the heights and not by the list's order.
   claim if result is some(chosen) {
     every i, one in pole.attachments {
       every j, another in pole.attachments {
