@@ -301,3 +301,90 @@ test "send stops when its output is lost, and says what happened and what's left
     expect since.outgoing_calls("MAIL").size == 1
   })
 }
+
+// Each attachment is its owner and its height.
+fn pole_json(number: Str, lowest_power: Int, attachments: [(Str, Int)]) -> Text {
+  listed = attachments.map(((owner, height)) => "\{\"owner\": \"{owner}\", \"height\": {height}}")
+  """
+    \{"number": "{number}", "usable_from": 216, "usable_to": 300, "lowest_power": {lowest_power},
+      "attachments": [{listed.join(", ")}]}
+    """
+}
+
+// Replaces survey.json with the example's parties and these poles.
+fn write_survey_of(poles: [Text]) {
+  text = example.utf8_lossy()
+  (parties, _) = text.cut_text(`"poles":`)
+  write_file("survey.json", "{parties}\"poles\": [{poles.join(", ")}]}")
+}
+
+fn pole_with_acme_at(number: Str, height: Int) -> Text {
+  pole_json(number, 310, [("Acme Cable", height), ("Valley Telephone", 228)])
+}
+
+test "a line above the power is refused, and nothing is printed, saved or sent" with scenarios {
+  command: Text = each("plan survey.json", "write survey.json emails", "send survey.json")
+  with_relay(() => {
+    write_survey_of([pole_with_acme_at("P-6", 246), pole_with_acme_at("P-7", 320)])
+    since = checkpoint()
+    expect run_command(command) == CommandResult {
+      exit_code: 2,
+      stderr: "make-ready: pole P-7: Acme Cable at 320 in isn't below the lowest power, at 310 in\n",
+    }
+
+    expect since.outgoing_calls("MAIL").is_empty()
+
+    // `write` would refuse this folder if anything had been saved in it.
+    write_survey_of([pole_with_acme_at("P-6", 246), pole_with_acme_at("P-7", 280)])
+    expect run_command("write survey.json emails") == CommandResult {
+      stdout: "notice-1-acme-cable.eml is for plant@acme.example\nsummary.eml is for build@bright.example\n",
+    }
+  })
+}
+
+fn expect_refusal(poles: [Text], message: Str) {
+  write_survey_of(poles)
+  expect run_command("plan survey.json")
+    == CommandResult { exit_code: 2, stderr: "make-ready: {message}\n" }
+}
+
+test "the error names the first pole that reaches the power, and its highest line" with scenarios {
+  with_example(() => {
+    expect_refusal(
+      [pole_with_acme_at("P-7", 320)],
+      "pole P-7: Acme Cable at 320 in isn't below the lowest power, at 310 in",
+    )
+
+    level = pole_json("P-12", 310, [("Valley Telephone", 228), ("Acme Cable", 310)])
+    expect_refusal(
+      [pole_with_acme_at("P-6", 246), level, pole_with_acme_at("P-7", 320)],
+      "pole P-12: Acme Cable at 310 in isn't below the lowest power, at 310 in",
+    )
+
+    // Nothing would fit on this pole, and it spells an owner in its own way.
+    expect_refusal(
+      [pole_json("P-8", 0, [("Acme Cable", 222), ("valley telephone", 246)])],
+      "pole P-8: Valley Telephone at 246 in isn't below the lowest power, at 0 in",
+    )
+  })
+}
+
+test "a line just below the power is planned, and so is a pole with no lines" with scenarios {
+  expected = """
+    Pole P-7: new strand at 258 in
+      Acme Cable: lower from 309 to 270 in
+    Pole P-8: needs replacement
+    Pole P-9: new strand at 288 in
+      Acme Cable: lower from 320 to 300 in
+    3 poles, 2 moves, 1 replacement
+
+    """
+  with_example(() => {
+    write_survey_of([
+      pole_with_acme_at("P-7", 309),
+      pole_json("P-8", 0, []),
+      pole_json("P-9", 400, [("Acme Cable", 320)]),
+    ])
+    expect run_command("plan survey.json") == CommandResult { stdout: expected }
+  })
+}
