@@ -23,6 +23,13 @@ pub fn plan_survey(surveyed: Survey) -> Plan {
     result.poles[at] == plan_pole(pole, surveyed.clearances)
   }
 
+  // No crew is told to take a line to the power, from it or through it.
+  claim every at, pole in surveyed.poles {
+    every move in moves_in(result.poles[at].work) {
+      move.from < pole.lowest_power and move.to < pole.lowest_power
+    }
+  }
+
   Plan { poles: surveyed.poles.map(pole => plan_pole(pole, surveyed.clearances)) }
 }
 

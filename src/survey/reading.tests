@@ -77,6 +77,50 @@ test "an address that could reach someone else is refused" {
     == `Cable: "a@b.example, c@d.example" isn't an email address`
 }
 
+// These ranges are small, so that lines are often level with the power and with each other.
+type SmallHeight = Int where 0 <= it <= 6
+type Owner = Size where it < 3
+data DrawnPole { power: SmallHeight, lines: List<(Owner, SmallHeight)> }
+
+const owner_names: List<Text> = ["Cable", "Phone", "Fiber"]
+
+fn sample_with(poles: [DrawnPole]) -> SurveyFile {
+  entries = List.filled_by(poles.size, at => PoleEntry {
+    number: "P-{at}",
+    usable_from: 0,
+    usable_to: 300,
+    lowest_power: poles[at].power,
+    attachments: poles[at].lines.map(((owner, height)) => {
+      AttachmentEntry { owner: owner_names[owner].upper_ascii(), height }
+    }),
+  })
+
+  SurveyFile { ..json.decode<SurveyFile>(sample), poles: entries }
+}
+
+// Returns the first pole's highest line that isn't below the power, as the error words it.
+fn first_hazard(poles: [DrawnPole]) -> Text? {
+  for at, pole in poles {
+    for height in reverse pole.power..=6 {
+      (owner, _) = pole.lines.first_where(line => line.1 == height) else continue
+      line = "{owner_names[owner]} at {height} in"
+      return "pole P-{at}: {line} isn't below the lowest power, at {pole.power} in"
+    }
+  }
+
+  none
+}
+
+test "a survey is accepted just when every line is below the power" (poles: List<DrawnPole>) {
+  text = json.encode(sample_with(poles))
+  _ = read_survey(text) catch e {
+    expect first_hazard(poles) == e.message
+    return
+  }
+
+  expect first_hazard(poles) is none
+}
+
 test "a damaged survey is read or refused, and never panics" (position: u16, new_byte: u8?) {
   var damaged = copy sample.bytes
   at = Int(position) % damaged.size
