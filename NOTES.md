@@ -1,10 +1,6 @@
 # Notes
 
 ## Open questions
-- **What should happen to an attachment that's surveyed above the lowest power?** It's moved down like
-  any other. With power at 310, the notice says "lower 320 270", and doesn't warn that this takes the
-  line past the power. If power counts among the attachments whose order SPEC.md keeps, the pole would
-  have to be listed for replacement, or the survey refused as a likely mistake.
 - **Should a notice say whose move has to come first?** Only the final heights are planned. If one
   attacher lowers from 272 to 258 and another from 260 to 246, the first crew has to wait for the
   second or cross its line, and neither notice says so. Saying so would mention a move in a second
@@ -29,7 +25,8 @@
 ## Rules that must always hold
 1. No line is planned closer to power than the safety gap, or outside the pole's usable range.
 2. No two communications lines, the new strand included, are planned closer than the spacing.
-3. The communications attachments end up in the order that they started in.
+3. The attachments end up in the order that they started in, and that includes the power: every one
+   that's told to move starts below the power, and ends below it.
 4. Nobody is asked to move an attachment if the pole could be arranged with fewer moves.
 5. A pole is listed for replacement when no arrangement fits on it, and only then.
 6. Each move is in exactly one email, its owner's, and a pole with no moves is in nobody's notice.
@@ -37,9 +34,9 @@
 ## Other rules
 - Attachers' names and pole numbers are compared without regard to case or to spaces around them.
 - Of two attachments at the same height, the one that the survey lists first counts as the upper.
-- An attachment that already breaks a rule is moved too.
-- A pole with no power needs a `lowest_power` that's well above its usable range. With 0, it's listed
-  for replacement.
+- An attachment that already breaks a rule is moved too, if it's below the power by even an inch.
+- A pole with no power needs a `lowest_power` that's well above its usable range. With 0, the survey
+  is refused if the pole has attachments, and otherwise the pole is listed for replacement.
 - `write` refuses a folder that's named as `.` or by a link, even if it's empty.
 - Two attachers may share an email address. Each still gets a notice of its own.
 - An attacher with no moves gets no notice. The new attacher always gets the summary, even if no pole

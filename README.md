@@ -31,6 +31,13 @@ above the ground. Every field is required unless it has a default, and an unknow
 | `safety_gap` | The least distance below the lowest power attachment. The default is 40 |
 | `poles` | For each pole: its `number` (as text), the lowest and highest heights that a line may have (`usable_from`, `usable_to`), `lowest_power`, and its `attachments` in any order, each with an `owner` and a `height` |
 
+A survey is refused if any attachment is at or above its pole's `lowest_power`, even on a pole where
+nothing would fit. That's either a typing mistake or a hazard that the power company has to see
+first, so nothing is planned, saved or sent. The error names the first such pole, and its highest
+attachment:
+
+    make-ready: pole P-7: Acme Cable at 320 in isn't below the lowest power, at 310 in
+
 ## The emails
 To look them over, save them as .eml files, in a folder that's new or empty:
 
@@ -58,8 +65,8 @@ attachment there, each attacher has the address given for it, and the new attach
 **The plan.**
 - Every line is within the usable range and at least the safety gap below power, every two lines
   are at least the spacing apart, and the existing communications attachments keep their order.
-  That's once all of the moves are made. On the way, a line may pass another that hasn't moved yet,
-  or the power if it was surveyed above it (see NOTES.md).
+  That's once all of the moves are made. On the way, a line may pass another that hasn't moved yet.
+- Every attachment that's told to move starts below the power, and ends below it.
 - No valid arrangement of a pole has fewer moves, and a pole is marked for replacement if it has no
   valid arrangement, and only then.
 - There's one move for each attachment whose height changes, and no other.
@@ -102,8 +109,8 @@ attachment there, each attacher has the address given for it, and the new attach
 
 ## What's checked at run time
 Whenever a survey is built, heights can't be negative, clearances are at least 1, attachments are
-sorted from the top down, owners are among the attachers, and names and pole numbers have no control
-characters. The proofs about the plan and the emails start from those facts.
+sorted from the top down and are below the power, owners are among the attachers, and names and pole
+numbers have no control characters. The proofs about the plan and the emails start from those facts.
 
 The time for a pole isn't limited. It grows with the cube of its attachments, to several seconds for
 1,000.

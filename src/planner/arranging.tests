@@ -2,6 +2,10 @@ import survey { Attachment }
 
 const usual = Clearances { spacing: 12, safety_gap: 40 }
 
+fn attachments_at(heights: [Int]) -> List<Attachment> {
+  heights.map(height => Attachment { owner: 0, height })
+}
+
 // Communications lines may hang from 216 to 270 inches, which is 40 below power.
 fn pole_with(heights: [Int]) -> Pole {
   Pole {
@@ -9,7 +13,7 @@ fn pole_with(heights: [Int]) -> Pole {
     usable_from: 216,
     usable_to: 300,
     lowest_power: 310,
-    attachments: heights.map(height => Attachment { owner: 0, height }),
+    attachments: attachments_at(heights),
   }
 }
 
@@ -38,7 +42,7 @@ test "a move pushes the attachments beyond it" {
 }
 
 test "attachments that already break a rule are moved too" {
-  expect arranged([320]) == Arrangement { strand: 258, heights: [270] }
+  expect arranged([309]) == Arrangement { strand: 258, heights: [270] }
   expect arranged([200]) == Arrangement { strand: 270, heights: [216] }
   expect arranged([240, 240]) == Arrangement { strand: 270, heights: [252, 240] }
 }
@@ -58,7 +62,14 @@ test "a pole is replaced when it's one inch short" {
 
 test "the largest numbers don't overflow" {
   most = Int.max_value()
-  tall = Pole { ..pole_with([most, 0]), usable_from: 0, usable_to: most, lowest_power: most }
+  tall = Pole {
+    ..pole_with([]),
+    usable_from: 0,
+    usable_to: most,
+    lowest_power: most,
+    attachments: attachments_at([most - 1, 0]),
+  }
+
   expect arrange(tall, usual) == Arrangement { strand: most - 52, heights: [most - 40, 0] }
   expect arrange(tall, Clearances { spacing: most, safety_gap: most }) is none
 }
@@ -121,11 +132,13 @@ test "matches a search of every arrangement" (
   safety_gap: SmallClearance,
 ) {
   // The upper limits count down, so that small generated numbers give poles with room on them.
+  power = 17 - lowest_power
   pole = Pole {
-    ..pole_with(heights.sorted().reversed().map(height => Int(height))),
+    // A survey can't have a line at or above the power, so such a line goes just below it.
+    ..pole_with(heights.sorted().reversed().map(height => min(Int(height), power - 1))),
     usable_from: usable_from - 1,
     usable_to: 14 - usable_to / 2,
-    lowest_power: 17 - lowest_power,
+    lowest_power: power,
   }
 
   clearances = Clearances { spacing, safety_gap }

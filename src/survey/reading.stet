@@ -80,7 +80,7 @@ fn to_survey(file: SurveyFile) -> Survey {
       fail InvalidSurvey { message: "pole {entry.number} is listed twice" }
     }
 
-    poles.push(entry.to_pole(directory))
+    poles.push(entry.to_pole(file.attachers, directory))
   }
 
   var attachers = List<smtp.Mailbox>()
@@ -124,7 +124,7 @@ fn ContactEntry.to_mailbox(self) -> smtp.Mailbox {
   smtp.Mailbox { name: @name, address }
 }
 
-fn PoleEntry.to_pole(self, directory: Directory) -> Pole {
+fn PoleEntry.to_pole(self, attachers: [ContactEntry], directory: Directory) -> Pole {
   claim if succeeds { is_as_measured(result, self) }
   claim if succeeds {
     every listed in @attachments {
@@ -152,6 +152,13 @@ fn PoleEntry.to_pole(self, directory: Directory) -> Pole {
   spec unsorted = attachments
   attachments.sort_by(attachment => -attachment.height)
   proof permutation_map(attachments, unsorted, attachment => attachment.height)
+  if attachments.first() is some(highest) and highest.height >= @lowest_power {
+    line = "{attachers[highest.owner].name} at {highest.height} in"
+    fail InvalidSurvey {
+      message: "{place}: {line} isn't below the lowest power, at {@lowest_power} in",
+    }
+  }
+
   Pole {
     number: @number,
     usable_from: @usable_from,

@@ -27,14 +27,15 @@ pub data Clearances {
 // `owner` is a position in the survey's `attachers`.
 pub data Attachment { owner: Size, height: Height }
 
-// The usable range includes both of its ends. Attachments are listed from the top down.
+// The usable range includes both of its ends. Attachments are listed from the top down. They're all
+// below the power, since one that wasn't could only reach a safe height by passing it.
 pub data Pole {
   number: Label,
   usable_from: Height,
   usable_to: Height,
   lowest_power: Height,
   attachments: List<Attachment>,
-} where is_top_down(attachments)
+} where is_top_down(attachments), attachments.all(attachment => attachment.height < lowest_power)
 
 fn is_top_down(attachments: [Attachment]) -> Bool {
   every i in 1..attachments.size { attachments[i - 1].height >= attachments[i].height }
