@@ -16,7 +16,7 @@ Build it with `stet release -o out/make-ready`, and keep the files in out/ toget
     4 poles, 3 moves, 1 replacement
 
 Of the arrangements with the fewest moves, it picks the one that moves the fewest inches, and then
-the one with the highest strand. The strand may go above or below all of the others (see NOTES.md).
+the one with the highest strand. The strand may go above or below all of the others.
 
 ## The survey
 A survey is a JSON file like [examples/survey.json](examples/survey.json). Heights are whole inches
@@ -39,6 +39,9 @@ attachment:
     make-ready: pole P-7: Acme Cable at 320 in isn't below the lowest power, at 310 in
 
 ## The emails
+A notice doesn't say whose move comes first, since only the final heights are planned. A crew may
+find another attacher's line in its way, and have to wait for that one to be moved.
+
 To look them over, save them as .eml files, in a folder that's new or empty:
 
     out/make-ready write examples/survey.json emails
@@ -53,6 +56,10 @@ needs a login. TLS is required, unless the relay is on this machine and you add 
 `send` says what happened to each email, and keeps no record, so running it again sends them again.
 If some weren't sent, it prints the `--only` options that send just those. Ctrl-C stops the
 sending, and it still reports on every email.
+
+**Use `--only` just with the same survey, unedited.** It plans the survey afresh. After an edit,
+attachers could hold emails from plans that don't fit together, and a name such as notice-1 could
+mean someone else. So if you edit the survey, send all of its emails again.
 
 The exit code is 0 on success, even if poles need replacement. It's 1 if an email wasn't sent or
 wasn't confirmed, 2 for a wrong survey, option or setting, and 3 if output couldn't be written.
