@@ -1,7 +1,8 @@
 # make-ready
 
 Plans the fewest attachment moves that make room for a new communications strand on each pole of a
-survey. It emails each attacher its moves, and tells the new attacher which poles need replacement.
+survey. It emails each attacher its moves, and tells the new attacher which poles need replacement
+and how high its strand goes on the others.
 
 Build it with `stet release -o out/make-ready`, and keep the files in out/ together.
 
@@ -84,7 +85,9 @@ attachment there, each attacher has the address given for it, and the new attach
 - A notice's table has one row for each of that attacher's moves, and no other. The row gives the
   pole's number, raise or lower, the old height and the new, in that order.
 - The summary is addressed to the new attacher. It lists just the poles to replace, or says that
-  there are none.
+  there are none. Then its table has one row for each other pole, in the survey's order, with just
+  the pole's number and the strand's height in the plan. That `plan` prints the same height is only
+  tested, and so is refusing a survey that lists a pole twice.
 
 **Sending.** These stop at the mail library, and believe what it says the relay did.
 - `send` hands each email, or each that `--only` names, to the library at most once, with its text
@@ -97,9 +100,9 @@ attachment there, each attacher has the address given for it, and the new attach
 - The line that's printed for an email has no ASCII control characters, whatever the relay replies.
 
 ## What's only tested
-- Parsing the JSON and the command line, which surveys are accepted, the default clearances, and
-  which of several attachments at the same height is whose. Names are compared, and addresses parsed,
-  by libraries that the proofs take as they are.
+- Parsing the JSON and the command line, which surveys are accepted and what a refusal says, the
+  default clearances, and which of several attachments at the same height is whose. Names are
+  compared, and addresses parsed, by libraries that the proofs take as they are.
 - The choice among arrangements with equally few moves, against a search of every arrangement on
   small poles.
 - What `plan` prints. One test plans 20,000 poles, compares the printed plan with the saved emails,

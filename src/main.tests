@@ -46,6 +46,24 @@ test "a reader that goes away ends the tool with 141" with scenarios {
   })
 }
 
+const example_summary: Str = """
+  To Bright Fiber:
+
+  No arrangement fits your new strand on these poles, so they need replacement:
+
+  Pole P-103
+
+  Once a pole's moves are made, attach your strand at this height, in inches:
+
+  Pole   Strand height
+  P-101            270
+  P-102            234
+  P-104            242
+
+  Dana Reyes
+
+  """
+
 test "write saves an email for each attacher with moves, and the summary" with scenarios {
   expected = """
     notice-1-acme-cable.eml is for plant@acme.example
@@ -61,7 +79,8 @@ test "write saves an email for each attacher with moves, and the summary" with s
     expect notice.lines().filter(line => line.contains("P-1"))
       == ["P-102  raise         244         246", "P-104  lower         234         230"]
     summary = read_file("out/summary.eml") else panic("the summary is missing")
-    expect summary.lines().filter(line => line.contains("P-1")) == ["Pole P-103"]
+    expect summary.contains("Subject: Make-ready summary: 1 of 4 poles to replace\r\n")
+    expect summary.replace("\r\n", "\n").ends_with("\n\n{example_summary}")
   })
 }
 
@@ -128,6 +147,8 @@ test "send mails each attacher its own moves, once" with scenarios {
     expect notice.header("subject") == "Make-ready notice for Bright Fiber: 1 attachment to move"
     expect notice.body.lines().filter(line => line.contains("P-1"))
       == ["P-104  lower         222         218"]
+    expect since.outgoing_calls("MAIL build@bright.example").map(mail => mail.body)
+      == [example_summary]
   })
 }
 
@@ -153,7 +174,13 @@ const gists_for_one_address: List<List<Text>> = [
     "P-104  lower         234         230",
   ],
   ["To Valley Telephone:", "P-104  lower         222         218"],
-  ["To Valley Telephone:", "Pole P-103"],
+  [
+    "To Valley Telephone:",
+    "Pole P-103",
+    "P-101            270",
+    "P-102            234",
+    "P-104            242",
+  ],
 ]
 
 test "send mails every email, even if they all have the same address" with scenarios {

@@ -43,17 +43,26 @@ report = run("plan", "survey.json")
 strands = {pole: int(at) for pole, at in re.findall(r"Pole (\w+): new strand at (\d+)", report)}
 run("write", "survey.json", "emails")
 
-moves, replaced, emailed = {pole["number"]: [] for pole in poles}, set(), []
+moves, emailed = {pole["number"]: [] for pole in poles}, []
 for path in pathlib.Path("emails").iterdir():
     message = email.message_from_bytes(path.read_bytes())
     owner = names[int(re.search(r"<(\d+)@", message["To"])[1])]
     text = message.get_payload(decode=True).decode()
-    replaced.update(re.findall(r"Pole (P\d+)", text))
+    if path.name == "summary.eml":
+        summary = text
+    else:
+        assert all(re.search("raise|lower", line) for line in re.findall(r"P\d+.*", text)), path
     for pole, way, old, new in re.findall(r"(P\d+) +(raise|lower) +(\d+) +(\d+)", text):
         moves[pole].append((owner, int(old), int(new)))
         emailed.append((pole, f"{owner}: {way} from {old} to {new} in"))
 
-# The plan that the engineer reads has the same moves and replacements as the emails.
+# The summary has each pole exactly once, and no move.
+replaced = set(re.findall(r"Pole (P\d+)", summary))
+heights_told = [(pole, int(at)) for pole, at in re.findall(r"(P\d+) +(\d+)\r?\n", summary)]
+assert sorted(re.findall(r"P\d+", summary)) == sorted(pole["number"] for pole in poles)
+assert not re.search("raise|lower", summary)
+
+# The plan that the engineer reads has the same moves, replacements and strands as the emails.
 printed = [
     (pole, line.strip())
     for pole, lines in re.findall(r"^Pole (\w+): .*\n((?:  .*\n)*)", report, re.MULTILINE)
@@ -61,6 +70,7 @@ printed = [
 ]
 assert sorted(printed) == sorted(emailed)
 assert set(re.findall(r"Pole (\w+): needs replacement", report)) == replaced
+assert list(strands.items()) == heights_told
 
 for pole in poles:
     number, attachments = pole["number"], pole["attachments"]

@@ -7,7 +7,7 @@ part proofs/letters
 import smtp
 import survey { Survey, is_label }
 import unicode
-import planner/planning { Move, Plan }
+import planner/planning { Move, Plan, PolePlan, Strand }
 
 // `name` tells this letter from the plan's others, and is safe to use in a file's name.
 pub data Letter { name: Text, to: smtp.Mailbox, subject: Text, text: Text }
@@ -36,8 +36,13 @@ pub fn letters_for(plan: Plan, surveyed: Survey) -> List<Letter> {
     }
   }
 
-  // The summary's text names just the poles to replace.
-  claim lists_replacements(result[requests.size].text, plan)
+  // The summary's text has one line for each pole, and none for a move.
+  claim lists_poles(result[requests.size].text, plan)
+
+  // The new attacher never has to guess what to do at a pole.
+  claim every pole in plan.poles {
+    any line in body_of(result[requests.size].text) { is_line_for(line, pole) }
+  }
 
   var letters =
     requests_for(plan.moves(), surveyed.attachers.size).map(request => notice(request, surveyed))
@@ -98,16 +103,45 @@ spec fn lists_moves(text: [u8], moves: [Move]) -> Bool {
   body.size == 4 + moves.size and every at, move in moves { is_row_for(body[4 + at], move) }
 }
 
-// After a sentence and a blank line, the summary has one line for each pole to replace.
-spec fn lists_replacements(text: [u8], plan: Plan) -> Bool {
-  body = body_of(text)
+// The line has the pole's number and the height, and nothing else.
+spec fn gives_height(line: [u8], number: [u8], height: Int) -> Bool {
+  line.starts_with(number + " ") and words_in(line[number.size + 1..]) == [signed_decimal(height)]
+}
+
+// The line is the one that the summary should have for this pole.
+spec fn is_line_for(line: [u8], pole: PolePlan) -> Bool {
+  match pole.work {
+    :replace => line == "Pole " + pole.number
+    :attach(strand, _) => gives_height(line, pole.number, strand)
+  }
+}
+
+// After a sentence and a blank line, there's one line for each pole to replace.
+spec fn lists_replacements(lines: [List<u8>], plan: Plan) -> Bool {
   replaced = plan.poles.filter(pole => pole.work is :replace)
   if replaced.is_empty() {
-    return body == ["No pole needs replacement for your new strand."]
+    return lines == ["No pole needs replacement for your new strand."]
   }
 
-  body.size == 2 + replaced.size
-    and every at, pole in replaced { body[2 + at] == "Pole " + pole.number }
+  lines.size == 2 + replaced.size
+    and every at, pole in replaced { is_line_for(lines[2 + at], pole) }
+}
+
+// After a sentence between blank lines and the headings, there's one line for each other pole.
+spec fn lists_strands(lines: [List<u8>], plan: Plan) -> Bool {
+  attached = plan.poles.filter(pole => pole.work is not :replace)
+  if attached.is_empty() { return lines.is_empty() }
+
+  lines.size == 4 + attached.size
+    and every at, pole in attached { is_line_for(lines[4 + at], pole) }
+}
+
+// The summary has the replacements, then the strand's heights, and nothing else.
+spec fn lists_poles(text: [u8], plan: Plan) -> Bool {
+  body = body_of(text)
+  replaced = plan.poles.filter(pole => pole.work is :replace)
+  end = if replaced.is_empty() { 1 } else { 2 + replaced.size }
+  end <= body.size and lists_replacements(body[..end], plan) and lists_strands(body[end..], plan)
 }
 
 fn compose(to: Str, body: [Text], from: Str) -> Text {
@@ -230,7 +264,7 @@ fn name_suffix(name: Str) -> Text {
 
 fn summary(plan: Plan, surveyed: Survey) -> Letter {
   claim result.to == surveyed.attachers[surveyed.new_attacher]
-  claim lists_replacements(result.text, plan)
+  claim lists_poles(result.text, plan)
 
   to = surveyed.attachers[surveyed.new_attacher]
   replacements = plan.replacements()
@@ -243,6 +277,14 @@ fn summary(plan: Plan, surveyed: Survey) -> Letter {
     body.append(replacements.map(number => "Pole {number}"))
   }
 
+  strands = plan.strands()
+  if not strands.is_empty() {
+    body.push("")
+    body.push("Once a pole's moves are made, attach your strand at this height, in inches:")
+    body.push("")
+    body.append(strand_table(strands))
+  }
+
   count = plan.poles.size.with_noun("pole", "poles")
   Letter {
     name: "summary",
@@ -250,4 +292,35 @@ fn summary(plan: Plan, surveyed: Survey) -> Letter {
     subject: "Make-ready summary: {replacements.size.with_commas()} of {count} to replace",
     text: compose(to.name, body, surveyed.engineer.name),
   }
+}
+
+// The cells of one line of the summary's table.
+data StrandRow { pole: Text, height: Text }
+
+// Returns the line of headings, and then a line for each strand.
+fn strand_table(strands: [Strand]) -> List<Text> {
+  claim result.size == strands.size + 1 and every line in result { not line.has('\n') }
+  claim every at, strand in strands { gives_height(result[at + 1], strand.pole, strand.height) }
+
+  var rows: List<StrandRow> = [StrandRow { pole: "Pole", height: "Strand height" }]
+  rows.append(strands.map(strand => StrandRow { pole: strand.pole, height: "{strand.height}" }))
+
+  var pole_width = 0, height_width = 0
+  for row in rows {
+    pole_width = max(pole_width, unicode.display_width(row.pole))
+    height_width = max(height_width, row.height.size)
+  }
+
+  rows.map(row => row.line(pole_width, height_width))
+}
+
+// As in a notice, the pole is aligned left, and the height right.
+fn StrandRow.line(self, pole_width: Int, height_width: Int) -> Text {
+  claim result.has('\n') == (@pole.has('\n') or @height.has('\n'))
+  claim result.starts_with(@pole + " ")
+  claim words_in(result[@pole.size + 1..]) == words_in(@height)
+
+  spaces = gap(pole_width - unicode.display_width(@pole) + height_width - @height.size)
+  proof gap_parts_words([], spaces[1..], @height)
+  "{@pole}{spaces}{@height}"
 }

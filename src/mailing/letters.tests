@@ -1,5 +1,5 @@
 import survey { Clearances }
-import planner/planning { PolePlan, Work }
+import planner/planning { Work }
 
 fn mailbox(name: Str, address: Str) -> smtp.Mailbox {
   smtp.Mailbox { name, address: smtp.Address.parse(address) else panic("that's an address") }
@@ -54,11 +54,12 @@ test "a notice lists its attacher's moves on every pole, and nobody else's" {
   expect letters[0].text == expected
 }
 
-test "the summary lists the poles to replace" {
+test "the summary lists the poles to replace, and the strand's height on the others" {
   letters = letters_of([
     PolePlan { number: "A-1", work: :replace },
     pole_with("A-2", []),
     PolePlan { number: "A-3", work: :replace },
+    PolePlan { number: "A-1000", work: :attach(99, []) },
   ])
   expected = """
     To Fiber:
@@ -68,19 +69,46 @@ test "the summary lists the poles to replace" {
     Pole A-1
     Pole A-3
 
+    Once a pole's moves are made, attach your strand at this height, in inches:
+
+    Pole    Strand height
+    A-2               270
+    A-1000             99
+
     Dana
 
     """
   expect letters.size == 1
   expect letters[0].to.address.as_str() == "ops@fiber.example"
-  expect letters[0].subject == "Make-ready summary: 2 of 3 poles to replace"
+  expect letters[0].subject == "Make-ready summary: 2 of 4 poles to replace"
   expect letters[0].text == expected
+}
+
+test "the summary has no table if no pole takes the strand" {
+  sentence = "No arrangement fits your new strand on these poles, so they need replacement:"
+  expect letters_of([PolePlan { number: "A-1", work: :replace }])[0].text
+    == "To Fiber:\n\n{sentence}\n\nPole A-1\n\nDana\n"
+  expect letters_of([])[0].text
+    == "To Fiber:\n\nNo pole needs replacement for your new strand.\n\nDana\n"
 }
 
 test "a new attacher with moves of its own gets a notice as well as the summary" {
   letters = letters_of([pole_with("A-1", [(2, 250, 252)])])
+  expected = """
+    To Fiber:
+
+    No pole needs replacement for your new strand.
+
+    Once a pole's moves are made, attach your strand at this height, in inches:
+
+    Pole  Strand height
+    A-1             270
+
+    Dana
+
+    """
   expect letters.map(letter => letter.name) == ["notice-3-fiber", "summary"]
-  expect letters[1].text == "To Fiber:\n\nNo pole needs replacement for your new strand.\n\nDana\n"
+  expect letters[1].text == expected
 }
 
 test "any attacher's name gives a short, safe file name" {
@@ -111,8 +139,10 @@ test "each move is on one row of one email, which goes to its owner" (owners: Li
     }
   }
 
+  // The only other line about a pole is the summary's, with just the strand's height.
   var expected = List<(Text, Text)>()
   for at, on_pole in owners {
+    expected.push(("<{at}> 270", "Fiber"))
     for i, owner in on_pole {
       expected.push(("<{at}> raise {i} {i + 1000}", parties().attachers[owner].name))
     }
@@ -135,5 +165,18 @@ test "a notice's columns line up as the library's do" (first: Move, others: List
   wide = Move { pole: "電柱 7-é", owner: 0, from: 12_345_678_901, to: 216 }
   for moves in [[first] + others, [first, wide] + others] {
     expect table_of(moves).join("\n") + "\n" == library_table(moves)
+  }
+}
+
+fn library_strand_table(strands: [Strand]) -> Text {
+  var rows: List<List<Text>> = [["Pole", "Strand height"]]
+  for strand in strands { rows.push([strand.pole, "{strand.height}"]) }
+  unicode.format_table(rows, [:left, :right])
+}
+
+test "the summary's columns line up as the library's do" (first: Strand, others: List<Strand>) {
+  wide = Strand { pole: "電柱 7-é", height: 123_456_789_012_345 }
+  for strands in [[first] + others, [first, wide] + others] {
+    expect strand_table(strands).join("\n") + "\n" == library_strand_table(strands)
   }
 }

@@ -7,6 +7,9 @@ import ./arranging { Arrangement, arrange, count_moves, is_moved }
 // `pole` is the pole's number, and `owner` is a position in the survey's `attachers`.
 pub data Move { pole: Label, owner: Size, from: Int, to: Int }
 
+// Where the new strand goes on the pole with this number.
+pub data Strand { pole: Label, height: Int }
+
 pub type Work = attach(strand: Int, moves: List<Move>) | replace
 pub data PolePlan { number: Label, work: Work }
 
@@ -104,6 +107,24 @@ pub fn Plan.replacements(self) -> List<Label> {
   }
 
   @poles.filter(pole => pole.work is :replace).map(pole => pole.number)
+}
+
+// Returns the strand's place on each pole that takes it, in the survey's order.
+pub fn Plan.strands(self) -> List<Strand> {
+  spec attached = @poles.filter(pole => pole.work is not :replace)
+  claim result.size == attached.size
+  claim every at, pole in attached {
+    result[at].pole == pole.number
+      and pole.work is :attach(height, _)
+      and result[at].height == height
+  }
+
+  var strands = List<Strand>()
+  for pole in @poles {
+    if pole.work is :attach(height, _) { strands.push(Strand { pole: pole.number, height }) }
+  }
+
+  strands
 }
 
 pub fn Move.direction(self) -> Str {
