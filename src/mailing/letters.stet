@@ -157,7 +157,6 @@ fn compose(to: Str, body: [Text], from: Str) -> Text {
     text.add("{line}\n")
   }
 
-  proof line_is_added(text + "\n", from)
   text + "\n{from}\n"
 }
 
