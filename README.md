@@ -60,7 +60,7 @@ sending, and it still reports on every email.
 
 **Use `--only` just with the same survey, unedited.** It plans the survey afresh. After an edit,
 attachers could hold emails from plans that don't fit together, and a name such as notice-1 could
-mean someone else. So if you edit the survey, send all of its emails again.
+mean someone else. No email withdraws an earlier one, so you'd have to do that yourself.
 
 The exit code is 0 on success, even if poles need replacement. It's 1 if an email wasn't sent or
 wasn't confirmed, 2 for a wrong survey, option or setting, and 3 if output couldn't be written.
