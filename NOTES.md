@@ -1,18 +1,30 @@
 # Notes
 
+## Open question
+- Does the strand's unprinted place on a replaced pole count when ties go to "the highest strand on
+  the first pole where the plans differ"? For now it does, and the higher place wins. That rarely
+  shows: only if a later pole has lines so crowded that going under one leaves the strand higher.
+
 ## Rules that must always hold
 1. No line is planned closer to power than the safety gap, or outside the pole's usable range.
 2. No two communications lines, the new strand included, are planned closer than the spacing.
 3. The attachments end up in the order that they started in, and that includes the power: every one
    that's told to move starts below the power, and ends below it.
-4. Nobody is asked to move an attachment if the pole could be arranged with fewer moves.
-5. A pole is listed for replacement when no arrangement fits on it, and only then.
+4. No plan without a crossing has fewer moves over the whole survey. This replaces SPEC.md's rule of
+   the fewest moves on each pole, which still holds for a pole that's on no span.
+5. A pole is listed for replacement when no arrangement fits on it, and only then, whatever its spans.
 6. Each move is in exactly one email, its owner's, and a pole with no moves is in nobody's notice.
 7. Each pole of the survey is in the summary exactly once: to be replaced, or with the strand height
    that `plan` prints for it. The summary mentions no move.
+8. The strand crosses no line on any span. That includes the spans of a replaced pole, where it takes
+   one place in the order of the lines for all of them.
 
 ## Other rules
 - The strand may go above the highest attachment or below the lowest, as well as between two.
+- A `span_from` of null is the same as none. One that's blank, or that names its own pole, is refused.
+- The new attacher's existing attachments make lines like anyone else's, and the strand can't cross them.
+- If tied plans first differ on a pole where both have the strand at the same height, the one with
+  fewer lines above the strand is chosen.
 - The usable range has two ends, and a survey has to give both. The spacing is 12 inches and the
   safety gap 40, unless the survey gives others.
 - A notice doesn't say whose move comes first.
