@@ -415,3 +415,41 @@ test "a line just below the power is planned, and so is a pole with no lines" wi
     expect run_command("plan survey.json") == CommandResult { stdout: expected }
   })
 }
+
+// Gives the pole a span from the one with this number.
+fn after(number: Str, pole: Str) -> Text {
+  pole.replace(`"usable_from"`, "\"span_from\": \"{number}\", \"usable_from\"")
+}
+
+// Acme Cable is at this height, and Valley Telephone is too low for the strand to go under it.
+fn two_line_pole(number: Str, height: Int) -> Text {
+  pole_json(number, 310, [("Acme Cable", height), ("Valley Telephone", 222)])
+}
+
+test "a span from a later pole is refused, and nothing is printed, saved or sent" with scenarios {
+  command: Text = each("plan survey.json", "write survey.json emails", "send survey.json")
+  with_relay(() => {
+    write_survey_of([
+      two_line_pole("P-1", 242),
+      after("P-3", two_line_pole("P-2", 264)),
+      after("P-1", two_line_pole("P-3", 266)),
+    ])
+    since = checkpoint()
+    expect run_command(command) == CommandResult {
+      exit_code: 2,
+      stderr: "make-ready: pole P-2: span_from \"P-3\" isn't an earlier pole\n",
+    }
+
+    expect since.outgoing_calls("MAIL").is_empty()
+    expect read_file("emails/summary.eml") is none
+  })
+}
+
+test "a span_from can't forge a line of the error" with scenarios {
+  with_example(() => {
+    expect_refusal(
+      [after(`P-9\nP-8`, two_line_pole("P-1", 242))],
+      `pole P-1: span_from "P-9\x0aP-8" isn't an earlier pole`,
+    )
+  })
+}

@@ -24,6 +24,7 @@ data AttachmentEntry is Json { owner: Label, height: Height }
 
 data PoleEntry is Json {
   number: Label,
+  span_from: Text? = none,
   usable_from: Height,
   usable_to: Height,
   lowest_power: Height,
@@ -45,6 +46,17 @@ fn to_survey(file: SurveyFile) -> Survey {
   claim if succeeds {
     result.poles.size == file.poles.size
       and every at, entry in file.poles { is_as_measured(result.poles[at], entry) }
+  }
+
+  // A pole has a span just if the file gives it one, and it's from the pole that the file names.
+  claim if succeeds {
+    every at, entry in file.poles {
+      match entry.span_from {
+        none => result.poles[at].span_from is none
+        some(number) => result.poles[at].span_from is some(from)
+          and unicode.name_key(file.poles[from].number) == unicode.name_key(number)
+      }
+    }
   }
 
   // Each attachment belongs to the attacher that the file names for it.
@@ -74,13 +86,15 @@ fn to_survey(file: SurveyFile) -> Survey {
   }
 
   directory = Directory.of(file.attachers)
-  var poles = List<Pole>(), numbers = Set<Text>()
-  for entry in file.poles {
-    if not numbers.add(unicode.name_key(entry.number)) {
+  var poles = List<Pole>(), earlier = Map<Text, Size>()
+  for at, entry in file.poles {
+    key = unicode.name_key(entry.number)
+    if earlier.has(key) {
       fail InvalidSurvey { message: "pole {entry.number} is listed twice" }
     }
 
-    poles.push(entry.to_pole(file.attachers, directory))
+    poles.push(entry.to_pole(entry.find_span_from(earlier), file.attachers, directory))
+    earlier[key] = at
   }
 
   var attachers = List<smtp.Mailbox>()
@@ -124,8 +138,24 @@ fn ContactEntry.to_mailbox(self) -> smtp.Mailbox {
   smtp.Mailbox { name: @name, address }
 }
 
-fn PoleEntry.to_pole(self, attachers: [ContactEntry], directory: Directory) -> Pole {
-  claim if succeeds { is_as_measured(result, self) }
+// `earlier` has the position of each pole before this one, by the key of its number.
+fn PoleEntry.find_span_from(self, earlier: Map<Text, Size>) -> Size? {
+  number = try @span_from
+  earlier.get(unicode.name_key(number)) else fail InvalidSurvey {
+    message: "pole {@number}: span_from \"{number}\" isn't an earlier pole",
+  }
+}
+
+fn PoleEntry.to_pole(
+  self,
+  span_from: Size?,
+  attachers: [ContactEntry],
+  directory: Directory,
+) -> Pole {
+  claim if succeeds {
+    is_as_measured(result, self) and result.span_from == span_from
+  }
+
   claim if succeeds {
     every listed in @attachments {
       any attachment in result.attachments {
@@ -161,6 +191,7 @@ fn PoleEntry.to_pole(self, attachers: [ContactEntry], directory: Directory) -> P
 
   Pole {
     number: @number,
+    span_from,
     usable_from: @usable_from,
     usable_to: @usable_to,
     lowest_power: @lowest_power,

@@ -72,6 +72,19 @@ test "a name that's unknown, repeated or unprintable is refused" {
   expect refusal("Dana", " ") == "line 2: engineer.name: can't be blank or have control characters"
 }
 
+test "a span is from the pole with that number, whatever its case or the spaces around it" {
+  spanned = read_survey(sample.replace(`"P-2"`, `"P-2", "span_from": " p-1 "`))
+  expect spanned.poles.map(pole => pole.span_from) == [none, 0]
+  unspanned = read_survey(sample.replace(`"P-2"`, `"P-2", "span_from": null`))
+  expect unspanned.poles.map(pole => pole.span_from) == [none, none]
+}
+
+test "a span from a pole that's unknown, later or the same one is refused" {
+  number: Text = each("P-9", "P-2", "p-1", "")
+  expect refusal(`"P-1"`, "\"P-1\", \"span_from\": \"{number}\"")
+    == "pole P-1: span_from \"{number}\" isn't an earlier pole"
+}
+
 test "an address that could reach someone else is refused" {
   expect refusal("ops@cable.example", "a@b.example, c@d.example")
     == `Cable: "a@b.example, c@d.example" isn't an email address`

@@ -31,6 +31,7 @@ pub data Attachment { owner: Size, height: Height }
 // below the power, since one that wasn't could only reach a safe height by passing it.
 pub data Pole {
   number: Label,
+  span_from: Size? = none,  // the position in the survey of the pole that the strand comes from
   usable_from: Height,
   usable_to: Height,
   lowest_power: Height,
@@ -53,4 +54,5 @@ pub data Survey {
     attachers.all(attacher => is_label(attacher.name)),
     every pole in poles {
       pole.attachments.all(attachment => attachment.owner < attachers.size)
-    }
+    },
+    every at, pole in poles { pole.span_from is not some(from) or from < at }
