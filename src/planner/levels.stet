@@ -7,6 +7,10 @@ internal data Cost { misses: Int = 0, distance: i128 = 0 }
 
 Cost is Ordered
 
+internal fn Cost.add(self, other: Cost) -> Cost {
+  Cost { misses: @misses + other.misses, distance: @distance + other.distance }
+}
+
 internal data Fit { levels: List<Int>, cost: Cost }
 
 internal spec fn is_allowed(levels: [Int], limit: Int) -> Bool {
