@@ -4,7 +4,7 @@ pub module
 part proofs/arranging
 
 import survey { Clearances, Pole }
-import ./levels { Fit, closest_fit, count_misses, is_allowed }
+import ./levels { Cost, Fit, closest_fit, count_misses, is_allowed }
 
 // `heights` has a height for each of the pole's attachments, in the same order.
 pub data Arrangement { strand: Int, heights: List<Int> }
@@ -36,20 +36,35 @@ pub spec fn is_moved(at: Int, arrangement: Arrangement, pole: Pole) -> Bool {
   arrangement.heights.get(at) != pole.attachments.get(at)?.height
 }
 
-// Returns the arrangement with the fewest moves, or none if the pole has to be replaced. A tie goes
-// to the fewest inches moved, and then to the highest strand.
-pub fn arrange(pole: Pole, clearances: Clearances) -> Arrangement? {
-  claim if result is some(chosen) { is_valid(chosen, pole, clearances) }
+// The strand's slot is the number of attachments above it.
+pub spec fn slot_of(arrangement: Arrangement) -> Int {
+  claim 0 <= result <= arrangement.heights.size
 
-  // If any arrangement is valid, the pole isn't replaced, and that one doesn't have fewer moves.
+  arrangement.heights.find_where(height => height < arrangement.strand)
+    else arrangement.heights.size
+}
+
+// Returns the arrangement with the fewest moves that has the strand in this slot, and its cost, or
+// none if the pole has to be replaced. A tie goes to the fewest inches moved, and then to the
+// highest strand.
+internal fn arrange(pole: Pole, slot: Int, clearances: Clearances) -> (Arrangement, Cost)? {
+  require 0 <= slot <= pole.attachments.size
+  claim if result is some((chosen, cost)) {
+    is_valid(chosen, pole, clearances)
+      and slot_of(chosen) == slot
+      and cost.misses == count_moves(chosen, pole)
+  }
+
+  // If any arrangement is valid, the pole isn't replaced, and none in this slot has fewer moves.
   claim every other: Arrangement {
     if is_valid(other, pole, clearances) {
-      result is some(chosen) and count_moves(chosen, pole) <= count_moves(other, pole)
+      result is some((chosen, _))
+        and (slot_of(other) != slot or count_moves(chosen, pole) <= count_moves(other, pole))
     }
   }
 
   // The attachments end up in the same order, going by the heights and not by the list's order.
-  claim if result is some(chosen) {
+  claim if result is some((chosen, _)) {
     every i, one in pole.attachments {
       every j, another in pole.attachments {
         if one.height > another.height { chosen.heights[i] > chosen.heights[j] }
@@ -65,29 +80,11 @@ pub fn arrange(pole: Pole, clearances: Clearances) -> Arrangement? {
     return none
   }
 
-  // The strand's slot is the number of attachments above it.
-  var best_slot = 0, best = fit_with_strand_at(0, pole, space)
-  for slot in 1..pole.attachments.size + 1 {
-    invariant 0 <= best_slot < slot and is_fit_for(best, best_slot, pole, space)
-    invariant every tried in 0..slot { needs_at_least(best.cost.misses, tried, pole, clearances) }
-
-    fit = fit_with_strand_at(slot, pole, space)
-    if fit.cost < best.cost {
-      best_slot = slot
-      best = fit
-    }
-  }
-
-  chosen = space.arrangement_at(best.levels, best_slot)
-  proof allowed_levels_are_valid(chosen, best.levels, best_slot, pole, clearances, space)
-  proof misses_are_moves(chosen, best.levels, best_slot, pole, space)
-  prove every other: Arrangement {
-    if is_valid(other, pole, clearances) { best.cost.misses <= count_moves(other, pole) }
-  } by {
-    prove needs_at_least(best.cost.misses, slot_of(other), pole, clearances)
-  }
-
-  chosen
+  fit = fit_with_strand_at(slot, pole, space)
+  chosen = space.arrangement_at(fit.levels, slot)
+  proof allowed_levels_are_valid(chosen, fit.levels, slot, pole, clearances, space)
+  proof misses_are_moves(chosen, fit.levels, slot, pole, space)
+  (chosen, fit.cost)
 }
 
 // The part of a pole that communications lines may use. A line's *rank* is the number of lines

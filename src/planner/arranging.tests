@@ -1,4 +1,6 @@
 import survey { Attachment }
+import ./layout { lay_out }
+import ./search { every_valid_arrangement, score }
 
 const usual = Clearances { spacing: 12, safety_gap: 40 }
 
@@ -17,7 +19,13 @@ fn pole_with(heights: [Int]) -> Pole {
   }
 }
 
-fn arranged(heights: [Int]) -> Arrangement? { arrange(pole_with(heights), usual) }
+// Returns the arrangement that the pole gets when it's on no span.
+fn arrange_alone(pole: Pole, clearances: Clearances) -> Arrangement? {
+  :attach(arrangement) = lay_out([pole], clearances)[0] else return none
+  arrangement
+}
+
+fn arranged(heights: [Int]) -> Arrangement? { arrange_alone(pole_with(heights), usual) }
 
 test "the strand goes as high as it can without a move" {
   expect arranged([]) == Arrangement { strand: 270, heights: [] }
@@ -32,7 +40,7 @@ test "the shortest of the single moves is chosen" {
 
 test "one long move is chosen over two short ones" {
   // Lowering the top two by an inch each would make room too.
-  expect arrange(Pole { ..pole_with([259, 247, 230]), usable_from: 222 }, usual)
+  expect arrange_alone(Pole { ..pole_with([259, 247, 230]), usable_from: 222 }, usual)
     == Arrangement { strand: 222, heights: [259, 247, 234] }
 }
 
@@ -48,16 +56,16 @@ test "attachments that already break a rule are moved too" {
 }
 
 test "the usable range limits the strand when it ends below the safety gap" {
-  expect arrange(Pole { ..pole_with([]), usable_to: 250 }, usual)
+  expect arrange_alone(Pole { ..pole_with([]), usable_to: 250 }, usual)
     == Arrangement { strand: 250, heights: [] }
 }
 
 test "a pole is replaced when it's one inch short" {
   full = pole_with([264, 252, 240, 228])
-  expect arrange(Pole { ..full, lowest_power: 304 }, usual)
+  expect arrange_alone(Pole { ..full, lowest_power: 304 }, usual)
     == Arrangement { strand: 216, heights: [264, 252, 240, 228] }
-  expect arrange(Pole { ..full, lowest_power: 303 }, usual) is none
-  expect arrange(Pole { ..pole_with([]), lowest_power: 0 }, usual) is none
+  expect arrange_alone(Pole { ..full, lowest_power: 303 }, usual) is none
+  expect arrange_alone(Pole { ..pole_with([]), lowest_power: 0 }, usual) is none
 }
 
 test "the largest numbers don't overflow" {
@@ -70,58 +78,14 @@ test "the largest numbers don't overflow" {
     attachments: attachments_at([most - 1, 0]),
   }
 
-  expect arrange(tall, usual) == Arrangement { strand: most - 52, heights: [most - 40, 0] }
-  expect arrange(tall, Clearances { spacing: most, safety_gap: most }) is none
+  expect arrange_alone(tall, usual) == Arrangement { strand: most - 52, heights: [most - 40, 0] }
+  expect arrange_alone(tall, Clearances { spacing: most, safety_gap: most }) is none
 }
 
-// The model below tries every height for every line, so its poles are small.
+// The model tries every height for every line, so its poles are small.
 type SmallHeight = Int where 0 <= it <= 14
 type SmallClearance = Int where 1 <= it <= 3
 type FewHeights = List<SmallHeight> where it.size <= 4
-
-// Returns every way to give `count` lines heights below `above`, from the top down.
-fn every_stack(count: Int, above: Int) -> List<List<Int>> {
-  if count == 0 { return [[]] }
-  var stacks = List<List<Int>>()
-  for height in 0..above {
-    for rest in every_stack(count - 1, height) { stacks.push([height] + rest) }
-  }
-
-  stacks
-}
-
-fn obeys_the_spec(stack: [Int], pole: Pole, clearances: Clearances) -> Bool {
-  for at, height in stack {
-    if not (pole.usable_from <= height <= pole.usable_to) { return false }
-    if pole.lowest_power - height < clearances.safety_gap { return false }
-    if stack[..at].any(other => (other - height).abs() < clearances.spacing) { return false }
-  }
-
-  true
-}
-
-// Smaller is better: the moves, then the inches moved, then how low the strand is.
-fn score(pole: Pole, arrangement: Arrangement) -> (Int, Int, Int) {
-  var moves = 0, inches = 0
-  for at, attachment in pole.attachments {
-    if arrangement.heights[at] != attachment.height { moves += 1 }
-    inches += (arrangement.heights[at] - attachment.height).abs()
-  }
-
-  (moves, inches, -arrangement.strand)
-}
-
-fn every_valid_arrangement(pole: Pole, clearances: Clearances) -> List<Arrangement> {
-  var valid = List<Arrangement>()
-  for stack in every_stack(pole.attachments.size + 1, pole.usable_to + 1) {
-    if not obeys_the_spec(stack, pole, clearances) { continue }
-    for strand in stack {
-      valid.push(Arrangement { strand, heights: stack.filter(height => height != strand) })
-    }
-  }
-
-  valid
-}
 
 test "matches a search of every arrangement" (
   heights: FewHeights,
@@ -143,7 +107,7 @@ test "matches a search of every arrangement" (
 
   clearances = Clearances { spacing, safety_gap }
   valid = every_valid_arrangement(pole, clearances)
-  chosen = arrange(pole, clearances) else {
+  chosen = arrange_alone(pole, clearances) else {
     expect valid.is_empty()
     return
   }

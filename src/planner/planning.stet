@@ -1,8 +1,9 @@
 // Plans every pole of a survey, and turns each arrangement into a list of moves.
 pub module
 
-import survey { Clearances, Label, Pole, Survey }
-import ./arranging { Arrangement, arrange, count_moves, is_moved }
+import survey { Label, Pole, Survey }
+import ./arranging { Arrangement, count_moves, is_moved }
+import ./layout { Placement, lay_out }
 
 // `pole` is the pole's number, and `owner` is a position in the survey's `attachers`.
 pub data Move { pole: Label, owner: Size, from: Int, to: Int }
@@ -22,8 +23,8 @@ pub fn plan_survey(surveyed: Survey) -> Plan {
   claim never panics except ["deep recursion"]
 
   claim result.poles.size == surveyed.poles.size
-  claim every at, pole in surveyed.poles {
-    result.poles[at] == plan_pole(pole, surveyed.clearances)
+  claim every at, placement in lay_out(surveyed.poles, surveyed.clearances) {
+    result.poles[at] == plan_pole(surveyed.poles[at], placement)
   }
 
   // No crew is told to take a line to the power, from it or through it.
@@ -33,20 +34,22 @@ pub fn plan_survey(surveyed: Survey) -> Plan {
     }
   }
 
-  Plan { poles: surveyed.poles.map(pole => plan_pole(pole, surveyed.clearances)) }
+  placements = lay_out(surveyed.poles, surveyed.clearances)
+  Plan {
+    poles: List.filled_by(placements.size, at => plan_pole(surveyed.poles[at], placements[at])),
+  }
 }
 
-fn plan_pole(pole: Pole, clearances: Clearances) -> PolePlan {
+fn plan_pole(pole: Pole, placement: Placement) -> PolePlan {
   claim result.number == pole.number
-  claim match arrange(pole, clearances) {
-    none => result.work is :replace
-    some(chosen) => result.work is :attach(strand, moves)
+  claim match placement {
+    :replace(_) => result.work is :replace
+    :attach(chosen) => result.work is :attach(strand, moves)
       and strand == chosen.strand
       and moves == moves_to(chosen, pole)
   }
 
-  arrangement = arrange(pole, clearances)
-    else return PolePlan { number: pole.number, work: :replace }
+  :attach(arrangement) = placement else return PolePlan { number: pole.number, work: :replace }
   PolePlan { number: pole.number, work: :attach(arrangement.strand, moves_to(arrangement, pole)) }
 }
 

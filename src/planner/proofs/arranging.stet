@@ -35,13 +35,6 @@ spec fn has_levels(arrangement: Arrangement, levels: [Int], slot: Int, space: Sp
     }
 }
 
-spec fn slot_of(arrangement: Arrangement) -> Int {
-  claim 0 <= result <= arrangement.heights.size
-
-  arrangement.heights.find_where(height => height < arrangement.strand)
-    else arrangement.heights.size
-}
-
 spec fn levels_of(arrangement: Arrangement, top: Int, spacing: Int) -> [Int] {
   range_list(0, arrangement.heights.size + 1)
     .map(rank => level_at(rank, height_at(rank, arrangement, slot_of(arrangement)), top, spacing))
