@@ -115,8 +115,12 @@ fn Space.arrangement_at(self, levels: [Int], slot: Int) -> Arrangement {
   proved require is_allowed(levels, @slack) and (levels.size - 1) * @clearances.spacing <= @top
   claim has_levels(result, levels, slot, self)
 
-  stack = List.filled_by(levels.size, rank => @highest(rank) - levels[rank])
-  Arrangement { strand: stack[slot], heights: stack[..slot] + stack[slot + 1..] }
+  heights = List.filled_by(levels.size - 1, at => {
+    rank = if at < slot { at } else { at + 1 }
+    @highest(rank) - levels[rank]
+  })
+
+  Arrangement { strand: @highest(slot) - levels[slot], heights }
 }
 
 fn fit_with_strand_at(slot: Int, pole: Pole, space: Space) -> Fit {

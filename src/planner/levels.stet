@@ -50,7 +50,9 @@ internal fn closest_fit(wanted: [Int?], limit: Int) -> Fit {
   stops = useful_levels(wanted, limit)
 
   // costs[count][stop] is the least cost of the first `count` items, at levels up to stops[stop].
-  var costs: List<List<Cost>> = [List.filled(stops.size, Cost {})]
+  var costs = List<List<Cost>>()
+  costs.reserve(wanted.size + 1)
+  costs.push(List.filled(stops.size, Cost {}))
   for count, want in wanted {
     invariant is_table(costs, stops, wanted, count)
     invariant every cost in costs[count] { is_cost_within(cost, count) }
@@ -78,7 +80,9 @@ fn useful_levels(wanted: [Int?], limit: Int) -> List<Int> {
   require limit >= 0
   claim has_useful_levels(result, wanted, limit)
 
-  var stops: List<Int> = [0]
+  var stops = List<Int>()
+  stops.reserve(wanted.size + 1)
+  stops.push(0)
   for want in wanted {
     if want is some(level) { stops.push(level.clamp(0, limit)) }
   }
@@ -99,6 +103,7 @@ fn next_row(previous: [Cost], want: Int?, stops: [Int]) -> List<Cost> {
   }
 
   var row = List<Cost>()
+  row.reserve(stops.size)
   for stop, level in stops {
     here = previous[stop].plus(want, level)
     row.push(if stop > 0 and row[stop - 1] <= here { row[stop - 1] } else { here })
@@ -131,7 +136,12 @@ fn trace_back(
   claim every level in result { stops[0] <= level <= stops[stop] }
   claim count_misses(wanted, result) == costs[count][stop].misses
 
-  if count == 0 { return [] }
+  if count == 0 {
+    var levels = List<Int>()
+    levels.reserve(wanted.size)
+    return levels
+  }
+
   if stop > 0 and costs[count][stop] == costs[count][stop - 1] {
     return trace_back(costs, stops, wanted, count, stop - 1)
   }
