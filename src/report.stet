@@ -13,6 +13,10 @@ pub fn describe(plan: Plan, surveyed: Survey) -> Text {
           owner = surveyed.attachers[move.owner].name
           text.add("  {owner}: {move.direction()} from {move.from} to {move.to} in\n")
         }
+
+        if pole.extra_moves > 0 {
+          text.add("  {extra_moves(pole.extra_moves)} to avoid a crossing\n")
+        }
       }
     }
   }
@@ -20,5 +24,15 @@ pub fn describe(plan: Plan, surveyed: Survey) -> Text {
   poles = plan.poles.size.with_noun("pole", "poles")
   moves = plan.moves().size.with_noun("move", "moves")
   replacements = plan.replacements().size.with_noun("replacement", "replacements")
-  text + "{poles}, {moves}, {replacements}\n"
+  text.add("{poles}, {moves}, {replacements}\n")
+
+  span_count = surveyed.poles.count(pole => pole.span_from is not none)
+  if span_count > 0 {
+    extra = extra_moves(plan.poles.sum(pole => pole.extra_moves))
+    text.add("{span_count.with_noun("span", "spans")}, {extra}\n")
+  }
+
+  text
 }
+
+fn extra_moves(count: Int) -> Text { count.with_noun("extra move", "extra moves") }

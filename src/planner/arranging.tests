@@ -21,7 +21,7 @@ fn pole_with(heights: [Int]) -> Pole {
 
 // Returns the arrangement that the pole gets when it's on no span.
 fn arrange_alone(pole: Pole, clearances: Clearances) -> Arrangement? {
-  :attach(arrangement) = lay_out([pole], clearances)[0] else return none
+  :attach(arrangement) = lay_out([pole], clearances).placements[0] else return none
   arrangement
 }
 

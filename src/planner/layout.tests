@@ -7,7 +7,8 @@ import ./search { every_valid_arrangement, score }
 data Way { placement: Placement, is_above: List<Bool>, score: (Int, Int, Int) }
 
 // Other poles only see which attachments are above the strand, so just the best way to have each
-// set of them there is kept. A tie that the ticket leaves open goes to the higher attachments.
+// set of them there is kept, best first. A tie that the ticket leaves open goes to the higher
+// attachments.
 fn ways_to_do(pole: Pole, clearances: Clearances) -> List<Way> {
   var ways = List<Way>()
   valid = every_valid_arrangement(pole, clearances)
@@ -89,7 +90,10 @@ test "matches a search of every plan" (seed: u64) {
   var rng = random.new(seed)
   poles = List.filled_by(1 + rng.below(6), at => random_pole(edit rng, at))
   clearances = Clearances { spacing: 1 + rng.below(2), safety_gap: 1 + rng.below(2) }
-  expect lay_out(poles, clearances) == best_of_every_plan(poles, clearances)
+  expect lay_out(poles, clearances) == Layout {
+    placements: best_of_every_plan(poles, clearances),
+    moves_alone: poles.map(pole => ways_to_do(pole, clearances)[0].score.0),
+  }
 }
 
 const usual = Clearances { spacing: 12, safety_gap: 40 }
@@ -117,7 +121,7 @@ test "a tie goes to the higher strand, even if that's under more lines" {
   ]
 
   // The other plan has the strand at 112, over owner 1.
-  expect lay_out([crowded] + branches, usual)[0]
+  expect lay_out([crowded] + branches, usual).placements[0]
     == :attach(Arrangement { strand: 124, heights: [148, 136, 112, 100, 87] })
 }
 
@@ -126,6 +130,6 @@ test "the inches of a route add up beyond the largest Int" {
     pole_with(if at > 0 { at - 1 } else { none }, 12, [(0, Int.max_value() - 1)])
   })
 
-  expect lay_out(poles, usual)
+  expect lay_out(poles, usual).placements
     == List.filled(3, Placement.attach(Arrangement { strand: 0, heights: [12] }))
 }

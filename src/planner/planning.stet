@@ -3,7 +3,7 @@ pub module
 
 import survey { Label, Pole, Survey }
 import ./arranging { Arrangement, count_moves, is_moved }
-import ./layout { Placement, lay_out }
+import ./layout { Layout, Placement, lay_out }
 
 // `pole` is the pole's number, and `owner` is a position in the survey's `attachers`.
 pub data Move { pole: Label, owner: Size, from: Int, to: Int }
@@ -12,7 +12,9 @@ pub data Move { pole: Label, owner: Size, from: Int, to: Int }
 pub data Strand { pole: Label, height: Int }
 
 pub type Work = attach(strand: Int, moves: List<Move>) | replace
-pub data PolePlan { number: Label, work: Work }
+
+// `extra_moves` is how many more moves the pole has than it would need if it were on no span.
+pub data PolePlan { number: Label, work: Work, extra_moves: Int = 0 }
 
 // The poles are in the survey's order.
 pub data Plan { poles: List<PolePlan> }
@@ -23,8 +25,9 @@ pub fn plan_survey(surveyed: Survey) -> Plan {
   claim never panics except ["deep recursion"]
 
   claim result.poles.size == surveyed.poles.size
-  claim every at, placement in lay_out(surveyed.poles, surveyed.clearances) {
-    result.poles[at] == plan_pole(surveyed.poles[at], placement)
+  spec laid_out = lay_out(surveyed.poles, surveyed.clearances)
+  claim every at, pole in surveyed.poles {
+    result.poles[at] == plan_pole(pole, laid_out.placements[at], laid_out.moves_alone[at])
   }
 
   // No crew is told to take a line to the power, from it or through it.
@@ -34,23 +37,29 @@ pub fn plan_survey(surveyed: Survey) -> Plan {
     }
   }
 
-  placements = lay_out(surveyed.poles, surveyed.clearances)
+  Layout { placements, moves_alone } = lay_out(surveyed.poles, surveyed.clearances)
   Plan {
-    poles: List.filled_by(placements.size, at => plan_pole(surveyed.poles[at], placements[at])),
+    poles: List.filled_by(
+      placements.size,
+      at => plan_pole(surveyed.poles[at], placements[at], moves_alone[at]),
+    ),
   }
 }
 
-fn plan_pole(pole: Pole, placement: Placement) -> PolePlan {
+fn plan_pole(pole: Pole, placement: Placement, moves_alone: Int) -> PolePlan {
   claim result.number == pole.number
   claim match placement {
-    :replace(_) => result.work is :replace
+    :replace(_) => result.work is :replace and result.extra_moves == 0
     :attach(chosen) => result.work is :attach(strand, moves)
       and strand == chosen.strand
       and moves == moves_to(chosen, pole)
+      and result.extra_moves == moves.size - moves_alone
   }
 
   :attach(arrangement) = placement else return PolePlan { number: pole.number, work: :replace }
-  PolePlan { number: pole.number, work: :attach(arrangement.strand, moves_to(arrangement, pole)) }
+  moves = moves_to(arrangement, pole)
+  extra_moves = moves.size - moves_alone
+  PolePlan { number: pole.number, work: :attach(arrangement.strand, moves), extra_moves }
 }
 
 fn moves_to(arrangement: Arrangement, pole: Pole) -> List<Move> {

@@ -45,7 +45,7 @@ fn with_branch(choices: [Choice?], lines: [Line], next: [Choice?]) -> List<Choic
 
 // Returns the best slot that the strand can reach along these lines from `from_slot`, and its
 // choice.
-fn best_slot(choices: [Choice?], lines: [Line], from_slot: Int) -> (Int, Choice)? {
+internal fn best_slot(choices: [Choice?], lines: [Line], from_slot: Int) -> (Int, Choice)? {
   (start, end) = clear_slots(lines, from_slot, choices.size)
   var best: (Int, Choice)? = none
   for slot in start..end {
