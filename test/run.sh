@@ -22,6 +22,9 @@ expect_text() {
 expect_exit 0 "$PROGRAM" plan "$example"
 expect_text out '4 poles, 3 moves, 1 replacement'
 
+expect_exit 0 "$PROGRAM" plan "$(dirname "$example")/route.json"
+expect_text out '3 spans, 1 extra move'
+
 expect_exit 0 "$PROGRAM" write "$example" emails
 expect_text emails/notice-2-valley-telephone.eml 'P-104  lower         222         218'
 expect_text emails/summary.eml 'Pole P-103'
