@@ -50,13 +50,7 @@ fn to_survey(file: SurveyFile) -> Survey {
 
   // A pole has a span just if the file gives it one, and it's from the pole that the file names.
   claim if succeeds {
-    every at, entry in file.poles {
-      match entry.span_from {
-        none => result.poles[at].span_from is none
-        some(number) => result.poles[at].span_from is some(from)
-          and unicode.name_key(file.poles[from].number) == unicode.name_key(number)
-      }
-    }
+    every at, entry in file.poles { has_span_of(result.poles[at], entry, file.poles) }
   }
 
   // Each attachment belongs to the attacher that the file names for it.
@@ -88,6 +82,13 @@ fn to_survey(file: SurveyFile) -> Survey {
   directory = Directory.of(file.attachers)
   var poles = List<Pole>(), earlier = Map<Text, Size>()
   for at, entry in file.poles {
+    invariant poles.size == at
+    invariant every key, position in earlier {
+      position < at and unicode.name_key(file.poles[position].number) == key
+    }
+
+    invariant every i in 0..at { has_span_of(poles[i], file.poles[i], file.poles) }
+
     key = unicode.name_key(entry.number)
     if earlier.has(key) {
       fail InvalidSurvey { message: "pole {entry.number} is listed twice" }
@@ -118,6 +119,13 @@ spec fn is_as_measured(pole: Pole, entry: PoleEntry) -> Bool {
       pole.attachments.map(attachment => attachment.height),
       entry.attachments.map(listed => listed.height),
     )
+}
+
+spec fn has_span_of(pole: Pole, entry: PoleEntry, entries: [PoleEntry]) -> Bool {
+  number = entry.span_from else return pole.span_from is none
+  pole.span_from is some(from)
+    and from < entries.size
+    and unicode.name_key(entries[from].number) == unicode.name_key(number)
 }
 
 fn invalid_json(text: Str, error: json.Error) -> InvalidSurvey {
