@@ -16,6 +16,8 @@ pub data Layout { placements: List<Placement>, moves_alone: List<Int> }
 // Of the layouts with no crossing, returns the one with the fewest moves, then the fewest inches,
 // and then the highest strand on the first pole where they differ.
 pub fn lay_out(poles: [Pole], clearances: Clearances) -> Layout {
+  proved require every at, pole in poles { pole.span_from is not some(from) or from < at }
+
   spans = poles.map(pole => span_to(pole, poles))
   choices = poles.map(pole => choices_on(pole, clearances))
   moves_alone = choices.map(on_pole => fewest_moves(on_pole))
