@@ -4,7 +4,7 @@ pub module
 part proofs/arranging
 
 import survey { Clearances, Pole }
-import ./levels { Cost, Fit, closest_fit, count_misses, is_allowed }
+import ./levels { Cost, Fit, closest_fit, count_misses, is_allowed, is_cost_within }
 
 // `heights` has a height for each of the pole's attachments, in the same order.
 pub data Arrangement { strand: Int, heights: List<Int> }
@@ -53,6 +53,7 @@ internal fn arrange(pole: Pole, slot: Int, clearances: Clearances) -> (Arrangeme
     is_valid(chosen, pole, clearances)
       and slot_of(chosen) == slot
       and cost.misses == count_moves(chosen, pole)
+      and is_cost_within(cost, pole.attachments.size + 1)
   }
 
   // If any arrangement is valid, the pole isn't replaced, and none in this slot has fewer moves.
@@ -126,6 +127,7 @@ fn Space.arrangement_at(self, levels: [Int], slot: Int) -> Arrangement {
 fn fit_with_strand_at(slot: Int, pole: Pole, space: Space) -> Fit {
   proved require 0 <= slot <= pole.attachments.size and is_space_of(space, pole, space.clearances)
   claim is_fit_for(result, slot, pole, space)
+  claim is_cost_within(result.cost, pole.attachments.size + 1)
   claim needs_at_least(result.cost.misses, slot, pole, space.clearances)
 
   // Each attachment wants the level that leaves it where it is, and the strand wants none.

@@ -5,9 +5,10 @@ part proofs/layout
 
 import survey { Clearances, Pole }
 import ./arranging { Arrangement, arrange, count_moves, is_valid, slot_of }
-import ./levels { Cost }
+import ./levels { Cost, is_cost_within }
 import ./slots {
-  Choice, Span, best_slot, choose_slots, is_open, is_route, moves_for, moves_on, route_moves,
+  Choice, Span, are_within, best_slot, choose_slots, is_open, is_route, moves_for, moves_on,
+  route_moves,
 }
 import ./spans { Line, is_clear, is_line, lines_between }
 
@@ -82,6 +83,7 @@ pub spec fn is_fewest_alone(moves: Int, pole: Pole, clearances: Clearances) -> B
 // and then the highest strand on the first pole where they differ.
 pub fn lay_out(poles: [Pole], clearances: Clearances) -> Layout {
   proved require every at, pole in poles { pole.span_from is not some(from) or from < at }
+  proved require poles.sum(pole => pole.attachments.size + 1) <= 1 << 56
   claim is_sound(result.placements, poles, clearances)
   claim every other: List<Placement> {
     if is_sound(other, poles, clearances) {
@@ -98,6 +100,7 @@ pub fn lay_out(poles: [Pole], clearances: Clearances) -> Layout {
   choices = poles.map(pole => choices_on(pole, clearances))
   spec own = choices
   prove describes(spans, own, poles, clearances)
+  prove own.map(on_pole => on_pole.size) == poles.map(pole => pole.attachments.size + 1)
   moves_alone = choices.map(on_pole => fewest_moves(on_pole))
   slots = choose_slots(spans, choices)
   placements = List.filled_by(poles.size, at => place(poles[at], slots[at], clearances))
@@ -128,7 +131,7 @@ fn span_to(pole: Pole, poles: [Pole]) -> Span? {
 }
 
 fn choices_on(pole: Pole, clearances: Clearances) -> List<Choice?> {
-  claim are_choices_on(result, pole, clearances)
+  claim are_choices_on(result, pole, clearances) and are_within(result, result.size)
 
   List.filled_by(pole.attachments.size + 1, slot => some(choice_at(pole, slot, clearances)))
 }
@@ -137,6 +140,7 @@ fn choices_on(pole: Pole, clearances: Clearances) -> List<Choice?> {
 fn choice_at(pole: Pole, slot: Int, clearances: Clearances) -> Choice {
   require 0 <= slot <= pole.attachments.size
   claim is_choice_for(result, slot, pole, clearances)
+  claim is_cost_within(result.cost, pole.attachments.size + 1)
 
   (arrangement, cost) = arrange(pole, slot, clearances) else {
     prove fits(:replace(slot), pole, clearances)

@@ -7,7 +7,14 @@ internal data Cost { misses: Int = 0, distance: i128 = 0 }
 
 Cost is Ordered
 
+// The most that `count` items can cost, which is far too little to overflow.
+internal spec fn is_cost_within(cost: Cost, count: Int) -> Bool {
+  0 <= cost.misses <= count and 0 <= cost.distance <= count * (1 << 64)
+}
+
 internal fn Cost.add(self, other: Cost) -> Cost {
+  proved require is_cost_within(self, 1 << 56) and is_cost_within(other, 1 << 56)
+
   Cost { misses: @misses + other.misses, distance: @distance + other.distance }
 }
 
@@ -41,6 +48,7 @@ internal fn closest_fit(wanted: [Int?], limit: Int) -> Fit {
   require limit >= 0
   claim result.levels.size == wanted.size and is_allowed(result.levels, limit)
   claim result.cost.misses == count_misses(wanted, result.levels)
+  claim is_cost_within(result.cost, wanted.size)
   claim every other: List<Int> {
     if other.size == wanted.size and is_allowed(other, limit) {
       result.cost.misses <= count_misses(wanted, other)

@@ -2,7 +2,7 @@
 // from an earlier pole, so a route is a tree, and one pass back and one forward solve it exactly.
 part proofs/slots
 
-import ./levels { Cost }
+import ./levels { Cost, is_cost_within }
 import ./spans { Line, clear_slots, is_clear }
 
 // `from` is the position of the pole that the strand comes from.
@@ -23,6 +23,12 @@ internal spec fn is_open(choices: [Choice?], slot: Int) -> Bool {
 
 internal spec fn moves_for(choices: [Choice?], slot: Int) -> Int {
   if 0 <= slot < choices.size and choices[slot] is some(choice) { choice.cost.misses } else { 0 }
+}
+
+internal spec fn are_within(choices: [Choice?], count: Int) -> Bool {
+  every each in choices {
+    if each is some(choice) { is_cost_within(choice.cost, count) }
+  }
 }
 
 // Each pole has one of its slots, and the strand crosses none of the lines.
@@ -54,7 +60,11 @@ internal spec fn moves_on(pole: Int, slots: [Int], choices: [List<Choice?>]) -> 
 // `spans` has the span that leads to each pole, and `choices` has a choice for each of its slots.
 internal fn choose_slots(spans: [Span?], take choices: List<List<Choice?>>) -> List<Int> {
   proved require choices.size == spans.size and is_forest(spans)
-  proved require every on_pole in choices { is_open(on_pole, 0) }
+  proved require every on_pole in choices {
+    is_open(on_pole, 0) and are_within(on_pole, on_pole.size)
+  }
+
+  proved require choices.sum(on_pole => on_pole.size) <= 1 << 56
   claim is_route(result, spans, old choices)
   claim every other: List<Int> {
     if is_route(other, spans, old choices) {
@@ -64,14 +74,22 @@ internal fn choose_slots(spans: [Span?], take choices: List<List<Choice?>>) -> L
 
   spec own = choices
 
+  // How many lines each pole's costs cover, which is what keeps them from overflowing.
+  spec var counts = choices.map(on_pole => Int(on_pole.size))
+
   // Each choice comes to include the least cost of all the poles beyond it. It becomes none if the
   // strand can't go on from there without a crossing.
   for pole in reverse 0..spans.size {
     invariant is_folded(choices, own, spans, pole)
+    invariant counts.size == spans.size and counts[..pole].sum() <= 1 << 56
+    invariant every at, count in counts { count >= 0 and are_within(choices[at], count) }
 
     spec before = choices
     if spans[pole] is some(span) {
+      proof counts_add_up(counts, span.from, pole)
       choices[span.from] = with_branch(choices[span.from], span.lines, choices[pole])
+      prove are_within(choices[span.from], counts[span.from] + counts[pole])
+      spec counts = counts.with_item_at(span.from, counts[span.from] + counts[pole])
     }
 
     proof folding_goes_on(choices, before, own, spans, pole)
@@ -102,7 +120,15 @@ internal fn choose_slots(spans: [Span?], take choices: List<List<Choice?>>) -> L
 
 // Adds to each of a pole's choices the least cost of going on along one span, to the `next` pole.
 fn with_branch(choices: [Choice?], lines: [Line], next: [Choice?]) -> List<Choice?> {
+  proved require are_within(choices, 1 << 56) and are_within(next, 1 << 56)
   claim has_branch(result, choices, lines, next)
+  claim every here: Size {
+    every beyond: Size {
+      if are_within(choices, here) and are_within(next, beyond) {
+        are_within(result, here + beyond)
+      }
+    }
+  }
 
   List.filled_by(choices.size, slot => {
     choice = try choices[slot]

@@ -55,4 +55,6 @@ pub data Survey {
     every pole in poles {
       pole.attachments.all(attachment => attachment.owner < attachers.size)
     },
-    every at, pole in poles { pole.span_from is not some(from) or from < at }
+    every at, pole in poles { pole.span_from is not some(from) or from < at },
+    // More lines than this couldn't fit in memory. It's here to prove that totals don't overflow.
+    poles.sum(pole => pole.attachments.size + 1) <= 1 << 56

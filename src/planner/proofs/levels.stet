@@ -59,8 +59,3 @@ proof fn table_is_least(
     }
   }
 }
-
-// The most that `count` items can cost, which is far too little to overflow.
-spec fn is_cost_within(cost: Cost, count: Int) -> Bool {
-  0 <= cost.misses <= count and 0 <= cost.distance <= count * (1 << 64)
-}

@@ -257,3 +257,10 @@ proof fn best_is_least(
     pole => unfolded_on(pole, other, spans, choices, 0),
   )
 }
+
+proof fn counts_add_up(counts: [Int], from: Int, pole: Int) {
+  require 0 <= from < pole < counts.size, every count in counts { count >= 0 }
+  claim counts[from] + counts[pole] <= counts[..pole + 1].sum()
+  claim counts.with_item_at(from, counts[from] + counts[pole])[..pole].sum()
+    == counts[..pole + 1].sum()
+}
