@@ -28,6 +28,15 @@ pub spec fn is_safe_height(height: Int, pole: Pole, clearances: Clearances) -> B
     and pole.lowest_power - height >= clearances.safety_gap
 }
 
+// The attachments end up in the same order, going by the heights and not by the list's order.
+pub spec fn keeps_order(arrangement: Arrangement, pole: Pole) -> Bool {
+  arrangement.heights.size == pole.attachments.size and every i, one in pole.attachments {
+    every j, another in pole.attachments {
+      if one.height > another.height { arrangement.heights[i] > arrangement.heights[j] }
+    }
+  }
+}
+
 pub spec fn count_moves(arrangement: Arrangement, pole: Pole) -> Int {
   range_list(0, pole.attachments.size).count(at => is_moved(at, arrangement, pole))
 }
@@ -64,14 +73,7 @@ internal fn arrange(pole: Pole, slot: Int, clearances: Clearances) -> (Arrangeme
     }
   }
 
-  // The attachments end up in the same order, going by the heights and not by the list's order.
-  claim if result is some((chosen, _)) {
-    every i, one in pole.attachments {
-      every j, another in pole.attachments {
-        if one.height > another.height { chosen.heights[i] > chosen.heights[j] }
-      }
-    }
-  }
+  claim if result is some((chosen, _)) { keeps_order(chosen, pole) }
 
   space = Space.of(pole, clearances) else {
     prove every other: Arrangement { not is_valid(other, pole, clearances) } by {

@@ -4,7 +4,7 @@ pub module
 part proofs/layout
 
 import survey { Clearances, Pole }
-import ./arranging { Arrangement, arrange, count_moves, is_valid, slot_of }
+import ./arranging { Arrangement, arrange, count_moves, is_valid, keeps_order, slot_of }
 import ./levels { Cost, is_cost_within }
 import ./slots {
   Choice, Span, are_within, best_slot, choose_slots, is_open, is_route, moves_for, moves_on,
@@ -43,6 +43,28 @@ pub spec fn crosses(before: Pole, on_before: Placement, after: Pole, on_after: P
       is_line(from, to, before.attachments, after.attachments)
         and is_above(from, on_before) != is_above(to, on_after)
     }
+  }
+}
+
+// The owner has attachments on the pole, and they all end up on this side of the strand.
+pub spec fn is_all_on(is_upper_side: Bool, owner: Int, pole: Pole, placement: Placement) -> Bool {
+  pole.attachments.any(attachment => attachment.owner == owner)
+    and every at, attachment in pole.attachments {
+      if attachment.owner == owner { is_above(at, placement) == is_upper_side }
+    }
+}
+
+// No owner is all above the strand on one of the poles, and all below it on the other.
+pub spec fn keeps_sides(
+  before: Pole,
+  on_before: Placement,
+  after: Pole,
+  on_after: Placement,
+) -> Bool {
+  every owner: Size {
+    not (is_all_on(true, owner, before, on_before) and is_all_on(false, owner, after, on_after))
+      and not (is_all_on(false, owner, before, on_before)
+        and is_all_on(true, owner, after, on_after))
   }
 }
 
@@ -91,6 +113,17 @@ pub fn lay_out(poles: [Pole], clearances: Clearances) -> Layout {
     }
   }
 
+  // This holds however the lines are paired.
+  claim every at, pole in poles {
+    if pole.span_from is some(from) {
+      keeps_sides(poles[from], result.placements[from], pole, result.placements[at])
+    }
+  }
+
+  claim every at, pole in poles {
+    if result.placements[at] is :attach(chosen) { keeps_order(chosen, pole) }
+  }
+
   claim result.moves_alone.size == poles.size and every at, moves in result.moves_alone {
     0 <= moves
       and if result.placements[at] is :attach(_) { is_fewest_alone(moves, poles[at], clearances) }
@@ -118,6 +151,16 @@ pub fn lay_out(poles: [Pole], clearances: Clearances) -> Layout {
     if placements[at] is :attach(_) { is_fewest_alone(moves, poles[at], clearances) }
   } by {
     cheapest_is_fewest(moves, placements[at], own[at], poles[at], clearances)
+  }
+
+  prove every at, pole in poles {
+    if pole.span_from is some(from) {
+      keeps_sides(poles[from], placements[from], pole, placements[at])
+    }
+  } by {
+    if pole.span_from is some(from) {
+      uncrossed_keeps_sides(poles[from], placements[from], pole, placements[at])
+    }
   }
 
   Layout { placements, moves_alone }
@@ -162,6 +205,7 @@ fn fewest_moves(choices: [Choice?]) -> Int {
 fn place(pole: Pole, slot: Int, clearances: Clearances) -> Placement {
   require 0 <= slot <= pole.attachments.size
   claim is_best_at(result, slot, pole, clearances)
+  claim if result is :attach(chosen) { keeps_order(chosen, pole) }
 
   (arrangement, _) = arrange(pole, slot, clearances) else return :replace(slot)
   :attach(arrangement)
