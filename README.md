@@ -1,8 +1,8 @@
 # make-ready
 
-Plans the fewest attachment moves that make room for a new communications strand on each pole of a
-survey. It emails each attacher its moves, and tells the new attacher which poles need replacement
-and how high its strand goes on the others.
+Plans the fewest attachment moves that make room for a new communications strand on the poles of a
+survey, without its crossing a line between them. It emails each attacher its moves, and tells the
+new attacher which poles need replacement and how high its strand goes on the others.
 
 Build it with `stet release -o out/make-ready`, and keep the files in out/ together.
 
@@ -16,8 +16,9 @@ Build it with `stet release -o out/make-ready`, and keep the files in out/ toget
       Valley Telephone: lower from 222 to 218 in
     4 poles, 3 moves, 1 replacement
 
-Of the arrangements with the fewest moves, it picks the one that moves the fewest inches, and then
-the one with the highest strand. The strand may go above or below all of the others.
+Of the plans with the fewest moves over the whole survey, it picks the one that moves the fewest
+inches, and then the one with the highest strand on the first pole where they differ. The strand may
+go above or below all of the others.
 
 ## The survey
 A survey is a JSON file like [examples/survey.json](examples/survey.json). Heights are whole inches
@@ -30,7 +31,7 @@ above the ground. Every field is required unless it has a default, and an unknow
 | `new_attacher` | The name of the one whose strand is being added |
 | `spacing` | The least distance between communications lines. The default is 12 |
 | `safety_gap` | The least distance below the lowest power attachment. The default is 40 |
-| `poles` | For each pole: its `number` (as text), the lowest and highest heights that a line may have (`usable_from`, `usable_to`), `lowest_power`, and its `attachments` in any order, each with an `owner` and a `height` |
+| `poles` | For each pole: its `number` (as text), the lowest and highest heights that a line may have (`usable_from`, `usable_to`), `lowest_power`, and its `attachments` in any order, each with an `owner` and a `height`. It may also have `span_from`, the number of the pole that the strand comes from |
 
 A survey is refused if any attachment is at or above its pole's `lowest_power`, even on a pole where
 nothing would fit. That's either a typing mistake or a hazard that the power company has to see
@@ -38,6 +39,33 @@ first, so nothing is planned, saved or sent. The error names the first such pole
 attachment:
 
     make-ready: pole P-7: Acme Cable at 320 in isn't below the lowest power, at 310 in
+
+## Spans
+A pole's `span_from` has to name a pole that's earlier in the survey, or the survey is refused.
+Several poles may name the same one, and a pole without it starts a new route. Each pole has at most
+one span that leads to it, so **a route can't close a loop.**
+
+The strand never crosses a line, which means being above it on one pole of a span and below it on
+the other. That may take more moves on a pole than it would need alone, as in
+[examples/route.json](examples/route.json):
+
+    $ out/make-ready plan examples/route.json
+    Pole P-1: new strand at 234 in
+      Acme Cable: raise from 242 to 246 in
+      1 extra move to avoid a crossing
+    Pole P-2: new strand at 252 in
+    Pole P-3: new strand at 254 in
+    Pole T-1: needs replacement
+    4 poles, 1 move, 1 replacement
+    3 spans, 1 extra move
+
+An owner with attachments on both poles of a span has a line along it. The survey doesn't say which
+attachments are joined, so **an owner's are paired from the top down,** highest with highest. One
+that's left over has no line on that span, and the strand may pass it. If the real lines run some
+other way, check that span by hand. Existing lines may swap order between two poles.
+
+Spans don't change which poles need replacement. The lines keep their order on the new pole, and the
+plan leaves the strand a place in that order with no crossing on any side. That place isn't printed.
 
 ## The emails
 A notice doesn't say whose move comes first, since only the final heights are planned. A crew may
@@ -69,14 +97,19 @@ wasn't confirmed, 2 for a wrong survey, option or setting, and 3 if output could
 **The survey.** Once its JSON is parsed and accepted, the planner gets the file's clearances and each
 pole's number, limits and attachment heights. Each owner that the file names at a height has an
 attachment there, each attacher has the address given for it, and the new attacher is the one named.
+A pole has a span just if the file gives it one, and it's from the pole that's named.
 
 **The plan.**
 - Every line is within the usable range and at least the safety gap below power, every two lines
   are at least the spacing apart, and the existing communications attachments keep their order.
   That's once all of the moves are made. On the way, a line may pass another that hasn't moved yet.
 - Every attachment that's told to move starts below the power, and ends below it.
-- No valid arrangement of a pole has fewer moves, and a pole is marked for replacement if it has no
-  valid arrangement, and only then.
+- The strand crosses no line on any span, those of replaced poles included. However an owner's
+  attachments are paired, they're never all above it on one pole and all below it on the next.
+- No plan that keeps those rules has fewer moves over the whole survey.
+- A pole is marked for replacement if it has no valid arrangement, and only then.
+- A pole's extra moves are its moves less the fewest that it would need alone. Printing them and
+  adding them up are only tested.
 - There's one move for each attachment whose height changes, and no other.
 - Planning ends, and can't crash unless it runs out of memory or stack.
 
@@ -103,10 +136,10 @@ attachment there, each attacher has the address given for it, and the new attach
 - Parsing the JSON and the command line, which surveys are accepted and what a refusal says, the
   default clearances, and which of several attachments at the same height is whose. Names are
   compared, and addresses parsed, by libraries that the proofs take as they are.
-- The choice among arrangements with equally few moves, against a search of every arrangement on
-  small poles.
+- The choice among plans with equally few moves, against a search of every plan on small surveys.
 - What `plan` prints. One test plans 20,000 poles, compares the printed plan with the saved emails,
-  and carries out their moves.
+  and carries out their moves. Another plans 100,000 in a row, and all branching from the first, and
+  checks the printed plan for crossings and its count of extra moves.
 - The rest of an email: its subject, sender, greeting, sentences, headings and alignment, and that no
   two have the same name.
 - Encoding the emails, and saving all or none of them.
@@ -119,8 +152,10 @@ attachment there, each attacher has the address given for it, and the new attach
 
 ## What's checked at run time
 Whenever a survey is built, heights can't be negative, clearances are at least 1, attachments are
-sorted from the top down and are below the power, owners are among the attachers, and names and pole
-numbers have no control characters. The proofs about the plan and the emails start from those facts.
+sorted from the top down and are below the power, owners are among the attachers, each span is from
+an earlier pole, and names and pole numbers have no control characters. There are also at most 2^56
+lines, which is more than memory could hold. The proofs about the plan and the emails start from
+those facts.
 
 The time for a pole isn't limited. It grows with the cube of its attachments, to several seconds for
-1,000.
+1,000. A survey of 100,000 ordinary poles takes about a second, however its routes branch.

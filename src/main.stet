@@ -17,7 +17,7 @@ claim never uses network except [Mailer.send]
 claim never uses Mailer.send except [send_letters]
 claim never uses send_letters except [send_emails]
 
-// Plans the fewest attachment moves that make room for a new strand on each pole of a survey.
+// Plans the fewest attachment moves that make room for a new strand on the poles of a survey.
 data Options { command: Command }
 
 type Command =
