@@ -1,9 +1,11 @@
 # Notes
 
 ## Open question
-- Does the strand's unprinted place on a replaced pole count when ties go to "the highest strand on
-  the first pole where the plans differ"? For now it does, and the higher place wins. That rarely
-  shows: only if a later pole has lines so crowded that going under one leaves the strand higher.
+- What should happen to a short move that has no room to be lengthened? Raising 268 to 270 in, just
+  40 below the power, can't become 272 without entering the safety gap. A longer move can also leave
+  the usable range, come too close to another line, or make a crossing. For now rules 1, 2, 3 and 8
+  outrank `shortest_move`: that move stays as it was planned, still too short to drill, and `plan`
+  warns of it. Some could be mended by moving the strand or another line, which the ticket rules out.
 
 ## Rules that must always hold
 1. No line is planned closer to power than the safety gap, or outside the pole's usable range.
@@ -18,6 +20,9 @@
    that `plan` prints for it. The summary mentions no move.
 8. The strand crosses no line on any span. That includes the spans of a replaced pole, where it takes
    one place in the order of the lines for all of them.
+9. `shortest_move` changes only how far the short moves go. The same attachments move as without it,
+   each in the same direction, and the strand's heights, the replacements and the counts are the same.
+10. A notice gives the same heights as `plan` prints.
 
 ## Other rules
 - The strand may go above the highest attachment or below the lowest, as well as between two.
@@ -25,6 +30,13 @@
 - The new attacher's existing attachments make lines like anyone else's, and the strand can't cross them.
 - If tied plans first differ on a pole where both have the strand at the same height, the one with
   fewer lines above the strand is chosen.
+- In a tie, the strand's unprinted place on a replaced pole counts, and the higher place wins.
+- A short move is lengthened to exactly `shortest_move` or not at all. One that has no room doesn't
+  stop the others on its pole.
+- If a lowering and a raise go toward each other, and there's room to lengthen only one of them, the
+  lowering is lengthened.
+- A lengthened move may pass the strand's height only if the attachment has no line on any span. One
+  that has a line keeps its side of the strand, even if the line's other end could pass it too.
 - The usable range has two ends, and a survey has to give both. The spacing is 12 inches and the
   safety gap 40, unless the survey gives others.
 - A notice doesn't say whose move comes first.
