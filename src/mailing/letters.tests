@@ -16,6 +16,7 @@ fn parties() -> Survey {
     ],
     new_attacher: 2,
     clearances: Clearances { spacing: 12, safety_gap: 40 },
+    shortest_move: 1,
     poles: [],
   }
 }

@@ -15,6 +15,7 @@ data SurveyFile is Json {
   attachers: List<ContactEntry>,
   new_attacher: Label,
   spacing: Clearance = 12,
+  shortest_move: Clearance = 1,
   safety_gap: Clearance = 40,
   poles: List<PoleEntry>,
 }
@@ -42,6 +43,8 @@ fn to_survey(file: SurveyFile) -> Survey {
   claim if succeeds {
     result.clearances.spacing == file.spacing and result.clearances.safety_gap == file.safety_gap
   }
+
+  claim if succeeds { result.shortest_move == file.shortest_move }
 
   claim if succeeds {
     result.poles.size == file.poles.size
@@ -105,6 +108,7 @@ fn to_survey(file: SurveyFile) -> Survey {
     attachers,
     new_attacher: directory.find(file.new_attacher, "new_attacher"),
     clearances: Clearances { spacing: file.spacing, safety_gap: file.safety_gap },
+    shortest_move: file.shortest_move,
     poles,
   }
 }

@@ -49,6 +49,19 @@ test "the clearances are 12 and 40 inches unless the survey gives others" {
   expect read_survey(custom).clearances == Clearances { spacing: 6, safety_gap: 30 }
 }
 
+test "the shortest move is 1 inch unless the survey gives another" {
+  expect read_survey(sample).shortest_move == 1
+  expect read_survey(sample.replace(`"poles"`, `"shortest_move": 4, "poles"`)).shortest_move == 4
+}
+
+test "a wrong shortest move is refused as a wrong spacing is" {
+  value: Text = each("0", "-4", "2.5", `"4"`, "null", "true", "9223372036854775808")
+  message = refusal(`"poles"`, "\"shortest_move\": {value}, \"poles\"")
+  expect message.starts_with("line 9: shortest_move: ")
+  expect message.replace("shortest_move", "spacing")
+    == refusal(`"poles"`, "\"spacing\": {value}, \"poles\"")
+}
+
 test "a field that's misspelled, missing or out of range is refused" {
   expect refusal(`"poles"`, `"safety_gaps": 60, "poles"`)
     == "line 9: safety_gaps isn't allowed here. Did you mean safety_gap?"

@@ -16,7 +16,7 @@ pub fn is_label(text: Str) -> Bool {
 // A height above the ground, in inches.
 pub type Height = Int where it >= 0, "can't be negative"
 
-// A least distance between two lines, in inches.
+// A least distance between two lines or two bolt holes, in inches.
 pub type Clearance = Int where it >= 1, "must be at least 1"
 
 pub data Clearances {
@@ -47,6 +47,7 @@ pub data Survey {
   attachers: List<smtp.Mailbox>,
   new_attacher: Size,  // a position in `attachers`
   clearances: Clearances,
+  shortest_move: Clearance,  // between an attachment's old bolt hole and its new one
   poles: List<Pole>,
 }
   where new_attacher < attachers.size,
