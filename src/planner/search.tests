@@ -13,7 +13,7 @@ fn every_stack(count: Int, above: Int) -> List<List<Int>> {
   stacks
 }
 
-fn obeys_the_spec(stack: [Int], pole: Pole, clearances: Clearances) -> Bool {
+pub fn obeys_the_spec(stack: [Int], pole: Pole, clearances: Clearances) -> Bool {
   for at, height in stack {
     if not (pole.usable_from <= height <= pole.usable_to) { return false }
     if pole.lowest_power - height < clearances.safety_gap { return false }
