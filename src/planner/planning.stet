@@ -4,6 +4,7 @@ pub module
 import survey { Label, Pole, Survey }
 import ./arranging { Arrangement, count_moves, is_moved }
 import ./layout { Layout, Placement, lay_out }
+import ./lengthening { lengthen_moves }
 
 // `pole` is the pole's number, and `owner` is a position in the survey's `attachers`.
 pub data Move { pole: Label, owner: Size, from: Int, to: Int }
@@ -26,8 +27,10 @@ pub fn plan_survey(surveyed: Survey) -> Plan {
 
   claim result.poles.size == surveyed.poles.size
   spec laid_out = lay_out(surveyed.poles, surveyed.clearances)
+  spec placed =
+    lengthen_moves(laid_out.placements, surveyed.poles, surveyed.clearances, surveyed.shortest_move)
   claim every at, pole in surveyed.poles {
-    result.poles[at] == plan_pole(pole, laid_out.placements[at], laid_out.moves_alone[at])
+    result.poles[at] == plan_pole(pole, placed[at], laid_out.moves_alone[at])
   }
 
   // No crew is told to take a line to the power, from it or through it.
@@ -37,7 +40,8 @@ pub fn plan_survey(surveyed: Survey) -> Plan {
     }
   }
 
-  Layout { placements, moves_alone } = lay_out(surveyed.poles, surveyed.clearances)
+  Layout { placements: chosen, moves_alone } = lay_out(surveyed.poles, surveyed.clearances)
+  placements = lengthen_moves(chosen, surveyed.poles, surveyed.clearances, surveyed.shortest_move)
   Plan {
     poles: List.filled_by(
       placements.size,
