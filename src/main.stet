@@ -47,7 +47,13 @@ fn print(text: Str) {
   }
 }
 
-fn print_plan(surveyed: Survey) { print(report.describe(plan_survey(surveyed), surveyed)) }
+fn print_plan(surveyed: Survey) {
+  plan = plan_survey(surveyed)
+  print(report.describe(plan, surveyed))
+  for warning in report.short_move_warnings(plan, surveyed) {
+    io.print_error("make-ready: warning: {warning}")
+  }
+}
 
 fn write_emails(surveyed: Survey, folder: Path) {
   letters = letters_for(plan_survey(surveyed), surveyed)

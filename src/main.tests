@@ -754,3 +754,57 @@ test "a shortest move of 0 is refused with exit code 2" with scenarios {
     }
   })
 }
+
+test "a move with no room stays as planned, and plan warns of it" with scenarios {
+  expected = """
+    Pole P-1: new strand at 258 in
+      Acme Cable: raise from 268 to 270 in
+    Pole P-12: new strand at 250 in
+      Acme Cable: lower from 239 to 238 in
+      Valley Telephone: lower from 228 to 224 in
+    2 poles, 3 moves, 0 replacements
+
+    """
+  warnings = """
+    make-ready: warning: pole P-1: Acme Cable: raise from 268 to 270 in has no room to be lengthened to 4 in
+    make-ready: warning: pole P-12: Acme Cable: lower from 239 to 238 in has no room to be lengthened to 4 in
+
+    """
+  with_example(() => {
+    write_survey_with_shortest(4, [
+      usable_from(240, cable_and_phone("P-1", 310, 268, 246)),
+      usable_from(220, cable_and_phone("P-12", 290, 239, 228)),
+    ])
+    expect run_command("plan survey.json") == CommandResult { stdout: expected, stderr: warnings }
+    expect run_command("write survey.json emails").exit_code == 0
+    expect read_file("emails/notice-1-acme-cable.eml").map(text => gist(text)) == [
+      "To Acme Cable:",
+      "P-1   raise         268         270",
+      "P-12  lower         239         238",
+    ]
+  })
+}
+
+test "a move is lengthened past the strand only if that crosses no line" with scenarios {
+  expected = """
+    Pole P-1: new strand at 258 in
+      Acme Cable: lower from 271 to 270 in
+    Pole P-2: new strand at 258 in
+    Pole P-3: new strand at 258 in
+      City Signals: lower from 271 to 241 in
+    3 poles, 2 moves, 0 replacements
+    2 spans, 0 extra moves
+
+    """
+  with_example(() => {
+    write_survey_with_shortest(30, [
+      pole_json("P-1", 310, [("Acme Cable", 271)]),
+      after("P-1", pole_json("P-2", 310, [("Acme Cable", 270)])),
+      after("P-2", pole_json("P-3", 310, [("City Signals", 271)])),
+    ])
+    expect run_command("plan survey.json") == CommandResult {
+      stdout: expected,
+      stderr: "make-ready: warning: pole P-1: Acme Cable: lower from 271 to 270 in has no room to be lengthened to 30 in\n",
+    }
+  })
+}

@@ -1,6 +1,6 @@
 // Describes a plan for the engineer.
 import survey { Survey }
-import planner/planning { Plan }
+import planner/planning { Move, Plan }
 
 pub fn describe(plan: Plan, surveyed: Survey) -> Text {
   var text = ""
@@ -9,10 +9,7 @@ pub fn describe(plan: Plan, surveyed: Survey) -> Text {
       :replace => text.add("Pole {pole.number}: needs replacement\n")
       :attach(strand, moves) => {
         text.add("Pole {pole.number}: new strand at {strand} in\n")
-        for move in moves {
-          owner = surveyed.attachers[move.owner].name
-          text.add("  {owner}: {move.direction()} from {move.from} to {move.to} in\n")
-        }
+        for move in moves { text.add("  {describe_move(move, surveyed)}\n") }
 
         if pole.extra_moves > 0 {
           text.add("  {extra_moves(pole.extra_moves)} to avoid a crossing\n")
@@ -33,6 +30,25 @@ pub fn describe(plan: Plan, surveyed: Survey) -> Text {
   }
 
   text
+}
+
+// Returns a warning for each move that's still too short to drill.
+pub fn short_move_warnings(plan: Plan, surveyed: Survey) -> List<Text> {
+  var warnings = List<Text>()
+  for pole in plan.poles {
+    :attach(_, moves) = pole.work else continue
+    for move in moves {
+      if (move.to - move.from).abs() >= surveyed.shortest_move { continue }
+      problem = "has no room to be lengthened to {surveyed.shortest_move} in"
+      warnings.push("pole {pole.number}: {describe_move(move, surveyed)} {problem}")
+    }
+  }
+
+  warnings
+}
+
+fn describe_move(move: Move, surveyed: Survey) -> Text {
+  "{surveyed.attachers[move.owner].name}: {move.direction()} from {move.from} to {move.to} in"
 }
 
 fn extra_moves(count: Int) -> Text { count.with_noun("extra move", "extra moves") }
