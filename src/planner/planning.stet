@@ -2,8 +2,10 @@
 pub module
 
 import survey { Label, Pole, Survey }
-import ./arranging { Arrangement, count_moves, is_moved }
-import ./layout { Layout, Placement, lay_out }
+import ./arranging { Arrangement, count_moves, is_moved, is_safe_height, keeps_order }
+import ./layout {
+  Layout, Placement, is_sound, keeps_sides, lay_out, total_moves, uncrossed_keeps_sides,
+}
 import ./lengthening { lengthen_moves }
 
 // `pole` is the pole's number, and `owner` is a position in the survey's `attachers`.
@@ -31,6 +33,35 @@ pub fn plan_survey(surveyed: Survey) -> Plan {
     lengthen_moves(laid_out.placements, surveyed.poles, surveyed.clearances, surveyed.shortest_move)
   claim every at, pole in surveyed.poles {
     result.poles[at] == plan_pole(pole, placed[at], laid_out.moves_alone[at])
+  }
+
+  // What `lay_out` promises still holds once the short moves are lengthened.
+  claim is_sound(placed, surveyed.poles, surveyed.clearances)
+  claim every other: List<Placement> {
+    if is_sound(other, surveyed.poles, surveyed.clearances) {
+      total_moves(placed, surveyed.poles) <= total_moves(other, surveyed.poles)
+    }
+  }
+
+  claim every at, pole in surveyed.poles {
+    if placed[at] is :attach(arrangement) { keeps_order(arrangement, pole) }
+  }
+
+  claim every at, pole in surveyed.poles {
+    if pole.span_from is some(from) {
+      keeps_sides(surveyed.poles[from], placed[from], pole, placed[at])
+    }
+  } by {
+    if pole.span_from is some(from) {
+      uncrossed_keeps_sides(surveyed.poles[from], placed[from], pole, placed[at])
+    }
+  }
+
+  // However long the shortest move is, no crew is sent into the safety gap or out of the range.
+  claim every at, pole in surveyed.poles {
+    every move in moves_in(result.poles[at].work) {
+      is_safe_height(move.to, pole, surveyed.clearances)
+    }
   }
 
   // No crew is told to take a line to the power, from it or through it.

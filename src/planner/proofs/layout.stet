@@ -211,7 +211,7 @@ proof fn cheapest_is_fewest(
 }
 
 // An owner's highest attachments on the two poles are always joined.
-proof fn uncrossed_keeps_sides(
+internal proof fn uncrossed_keeps_sides(
   before: Pole,
   on_before: Placement,
   after: Pole,
