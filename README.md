@@ -30,6 +30,7 @@ above the ground. Every field is required unless it has a default, and an unknow
 | `attachers` | The `name` and `email` of each company, including the new attacher |
 | `new_attacher` | The name of the one whose strand is being added |
 | `spacing` | The least distance between communications lines. The default is 12 |
+| `shortest_move` | The least distance that a crew can move an attachment. It's at least 1, which is the default. See [Short moves](#short-moves) |
 | `safety_gap` | The least distance below the lowest power attachment. The default is 40 |
 | `poles` | For each pole: its `number` (as text), the lowest and highest heights that a line may have (`usable_from`, `usable_to`), `lowest_power`, and its `attachments` in any order, each with an `owner` and a `height`. It may also have `span_from`, the number of the pole that the strand comes from |
 
@@ -67,6 +68,21 @@ other way, check that span by hand. Existing lines may swap order between two po
 Spans don't change which poles need replacement. The lines keep their order on the new pole, and the
 plan leaves the strand a place in that order with no crossing on any side. That place isn't printed.
 
+## Short moves
+A crew can't drill a new bolt hole right beside the old one. Once the plan is chosen, each move
+that's shorter than `shortest_move` is lengthened to exactly that, in the same direction, in the
+plan and in the notices. With `"shortest_move": 4`, the first example's raise from 244 to 246 goes
+to 248. Nothing else about the plan changes.
+
+**A move stays short if there's no room to lengthen it.** That's when it would end in the safety
+gap, outside the usable range, closer than the spacing to another line or the strand, or past
+another attachment, or if it would take a line on a span to the other side of the strand. Such a
+move is printed and emailed as it was planned, so it still has to be dealt with by hand. `plan`
+warns of each on standard error and exits with 0. `write` and `send` don't warn, so run `plan`
+first:
+
+    make-ready: warning: pole P-1: Acme Cable: raise from 268 to 270 in has no room to be lengthened to 4 in
+
 ## The emails
 A notice doesn't say whose move comes first, since only the final heights are planned. A crew may
 find another attacher's line in its way, and have to wait for that one to be moved.
@@ -94,12 +110,13 @@ The exit code is 0 on success, even if poles need replacement. It's 1 if an emai
 wasn't confirmed, 2 for a wrong survey, option or setting, and 3 if output couldn't be written.
 
 ## What's proved
-**The survey.** Once its JSON is parsed and accepted, the planner gets the file's clearances and each
-pole's number, limits and attachment heights. Each owner that the file names at a height has an
-attachment there, each attacher has the address given for it, and the new attacher is the one named.
-A pole has a span just if the file gives it one, and it's from the pole that's named.
+**The survey.** Once its JSON is parsed and accepted, the planner gets the file's clearances, its
+shortest move and each pole's number, limits and attachment heights. Each owner that the file names
+at a height has an attachment there, each attacher has the address given for it, and the new
+attacher is the one named. A pole has a span just if the file gives it one, and it's from the pole
+that's named.
 
-**The plan.**
+**The plan.** These hold whatever `shortest_move` is.
 - Every line is within the usable range and at least the safety gap below power, every two lines
   are at least the spacing apart, and the existing communications attachments keep their order.
   That's once all of the moves are made. On the way, a line may pass another that hasn't moved yet.
@@ -111,6 +128,11 @@ A pole has a span just if the file gives it one, and it's from the pole that's n
 - A pole's extra moves are its moves less the fewest that it would need alone. Printing them and
   adding them up are only tested.
 - There's one move for each attachment whose height changes, and no other.
+- Lengthening changes no strand height and no replacement. The same attachments move, each in the
+  same direction, and each move is as it was planned, or was shorter than `shortest_move` and is now
+  exactly that long. With a `shortest_move` of 1, nothing changes.
+- A move is left short only if there's no room to lengthen it, even together with the others that are
+  left short on its pole.
 - Planning ends, and can't crash unless it runs out of memory or stack.
 
 **The emails.**
@@ -134,12 +156,14 @@ A pole has a span just if the file gives it one, and it's from the pole that's n
 
 ## What's only tested
 - Parsing the JSON and the command line, which surveys are accepted and what a refusal says, the
-  default clearances, and which of several attachments at the same height is whose. Names are
-  compared, and addresses parsed, by libraries that the proofs take as they are.
+  defaults, and which of several attachments at the same height is whose. Names are compared, and
+  addresses parsed, by libraries that the proofs take as they are.
 - The choice among plans with equally few moves, against a search of every plan on small surveys.
+- Which move is lengthened when there's room for only one of two, against a search of every choice.
 - What `plan` prints. One test plans 20,000 poles, compares the printed plan with the saved emails,
   and carries out their moves. Another plans 100,000 in a row, and all branching from the first, and
-  checks the printed plan for crossings and its count of extra moves.
+  checks the printed plan for crossings and its count of extra moves. A third plans 100,000 with a
+  `shortest_move`, and checks the warnings, and that the notices have the heights that are printed.
 - The rest of an email: its subject, sender, greeting, sentences, headings and alignment, and that no
   two have the same name.
 - Encoding the emails, and saving all or none of them.
@@ -151,11 +175,11 @@ A pole has a span just if the file gives it one, and it's from the pole that's n
 - That nothing outside the planner crashes.
 
 ## What's checked at run time
-Whenever a survey is built, heights can't be negative, clearances are at least 1, attachments are
-sorted from the top down and are below the power, owners are among the attachers, each span is from
-an earlier pole, and names and pole numbers have no control characters. There are also at most 2^56
-lines, which is more than memory could hold. The proofs about the plan and the emails start from
-those facts.
+Whenever a survey is built, heights can't be negative, clearances and the shortest move are at least
+1, attachments are sorted from the top down and are below the power, owners are among the attachers,
+each span is from an earlier pole, and names and pole numbers have no control characters. There are
+also at most 2^56 lines, which is more than memory could hold. The proofs about the plan and the
+emails start from those facts.
 
 The time for a pole isn't limited. It grows with the cube of its attachments, to several seconds for
 1,000. A survey of 100,000 ordinary poles takes about a second, however its routes branch.
