@@ -117,22 +117,28 @@ attacher is the one named. A pole has a span just if the file gives it one, and 
 that's named.
 
 **The plan.** These hold whatever `shortest_move` is.
-- Every line is within the usable range and at least the safety gap below power, every two lines
-  are at least the spacing apart, and the existing communications attachments keep their order.
+- A pole is marked for replacement if it has no valid arrangement, and only then.
+- On every other pole, each line is within the usable range and at least the safety gap below power,
+  every two lines are at least the spacing apart, and the existing attachments keep their order.
   That's once all of the moves are made. On the way, a line may pass another that hasn't moved yet.
 - Every attachment that's told to move starts below the power, and ends below it.
-- The strand crosses no line on any span, those of replaced poles included. However an owner's
-  attachments are paired, they're never all above it on one pole and all below it on the next.
-- No plan that keeps those rules has fewer moves over the whole survey.
-- A pole is marked for replacement if it has no valid arrangement, and only then.
+- The strand crosses no line on any span, if each owner's attachments are paired from the top down.
+  If they're really joined some other way, it may cross one. But no owner is ever all above the
+  strand on one pole and all below it on the next.
+- On a replaced pole, there's a place for the strand that crosses no line. It isn't printed or
+  emailed, so whoever sets the new pole has to find it.
+- No plan that keeps those rules has fewer moves over the whole survey. If two attachments are at the
+  same height, that's only among the plans that keep the first listed on top. Listing them the other
+  way round may save moves.
 - A pole's extra moves are its moves less the fewest that it would need alone. Printing them and
   adding them up are only tested.
 - There's one move for each attachment whose height changes, and no other.
 - Lengthening changes no strand height and no replacement. The same attachments move, each in the
   same direction, and each move is as it was planned, or was shorter than `shortest_move` and is now
   exactly that long. With a `shortest_move` of 1, nothing changes.
-- A move is left short only if there's no room to lengthen it, even together with the others that are
-  left short on its pole.
+- A move is left short only if the chosen plan has [no room](#short-moves) to lengthen it, even
+  together with the other short moves on its pole. Another plan with as few moves may have none that
+  are short.
 - Planning ends, and can't crash unless it runs out of memory or stack.
 
 **The emails.**
@@ -148,8 +154,9 @@ that's named.
 - `send` hands each email, or each that `--only` names, to the library at most once, with its text
   unchanged and for its addressee alone. That holds even if several have the same address. Nothing
   else in the program uses the network.
-- Sending succeeds only if the relay accepted every one of them, or with `SMTP=log`, if all were
-  printed. Recognizing `SMTP=log` is only tested.
+- Sending succeeds only if the relay accepted every one of them. With `SMTP=log`, the library prints
+  them on standard error instead, and that succeeds even if they couldn't be written there.
+  Recognizing `SMTP=log` is only tested.
 - The `--only` options that are worked out name just the emails that the relay can't have taken, and
   never one that was sent or may have been.
 - The line that's printed for an email has no ASCII control characters, whatever the relay replies.
