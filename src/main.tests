@@ -619,11 +619,15 @@ test "the spans are counted even if they cost nothing" with scenarios {
   })
 }
 
+fn replace_in_survey(piece: Str, replacement: Str) {
+  text = read_file("survey.json") else panic("the survey is missing")
+  write_file("survey.json", text.replace(piece, replacement))
+}
+
 // Replaces survey.json with the example's parties, this `shortest_move` and these poles.
 fn write_survey_with_shortest(inches: Int, poles: [Text]) {
   write_survey_of(poles)
-  text = read_file("survey.json") else panic("it was just written")
-  write_file("survey.json", text.replace(`"poles":`, "\"shortest_move\": {inches}, \"poles\":"))
+  replace_in_survey(`"poles":`, "\"shortest_move\": {inches}, \"poles\":")
 }
 
 fn cable_and_phone(number: Str, lowest_power: Int, cable: Int, phone: Int) -> Text {
@@ -806,5 +810,51 @@ test "a move is lengthened past the strand only if that crosses no line" with sc
       stdout: expected,
       stderr: "make-ready: warning: pole P-1: Acme Cable: lower from 271 to 270 in has no room to be lengthened to 30 in\n",
     }
+  })
+}
+
+test "a figure in feet is refused, and nothing is printed, saved or sent" with scenarios {
+  command: Text = each("plan survey.json", "write survey.json emails", "send survey.json")
+  with_relay(() => {
+    since = checkpoint()
+    write_survey_of([pole_json("P-1", 310, [("Acme Cable", 240)])])
+    replace_in_survey(`"safety_gap": 40`, `"safety_gap": 3`)
+    expect run_command(command) == CommandResult {
+      exit_code: 2,
+      stderr: "make-ready: safety_gap is 3 in, which is under 12. Is it in feet?\n",
+    }
+
+    write_survey_of([
+      pole_json("P-1", 310, [("Acme Cable", 240)]),
+      pole_json("P-2", 310, [("Valley Telephone", 228), ("Acme Cable", 22)]),
+    ])
+    expect run_command(command) == CommandResult {
+      exit_code: 2,
+      stderr: "make-ready: pole P-2: height is 22 in, which is under 60. Is it in feet?\n",
+    }
+
+    expect since.outgoing_calls("MAIL").is_empty()
+    expect read_file("emails/summary.eml") is none
+  })
+}
+
+test "figures that are just at their limits are planned" with scenarios {
+  expected = """
+    Pole P-1: new strand at 68 in
+    Pole P-2: needs replacement
+    Pole P-3: new strand at 294 in
+      Acme Cable: lower from 309 to 298 in
+    3 poles, 1 move, 1 replacement
+
+    """
+  with_example(() => {
+    write_survey_of([
+      usable_from(60, pole_json("P-1", 80, [("Acme Cable", 60)])).replace("300", "70"),
+      usable_from(60, pole_json("P-2", 60, [])).replace("300", "60"),
+      pole_with_acme_at("P-3", 309),
+    ])
+    replace_in_survey(`"spacing": 12`, `"spacing": 4`)
+    replace_in_survey(`"safety_gap": 40`, `"safety_gap": 12`)
+    expect run_command("plan survey.json") == CommandResult { stdout: expected }
   })
 }
