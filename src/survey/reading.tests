@@ -1,3 +1,5 @@
+import random
+
 const sample: Str = `
   {
     "engineer": {"name": "Dana", "email": "dana@poles.example"},
@@ -145,6 +147,50 @@ test "a survey is accepted just when every line is below the power" (poles: List
   }
 
   expect first_hazard(poles) is none
+}
+
+// Every figure is at its limit or just above it, but for the ones that are drawn to be under.
+test "a survey is refused just if a figure is under its limit, and one is named" (seed: u64) {
+  var rng = random.new(seed), errors = List<Text>()
+  spacing = draw_figure(edit rng, "spacing", 4, edit errors)
+  safety_gap = draw_figure(edit rng, "safety_gap", 12, edit errors)
+  poles = List.filled_by(rng.below(4), at => draw_pole(edit rng, "P-{at}", edit errors))
+  file = SurveyFile { ..json.decode<SurveyFile>(sample), spacing, safety_gap, poles }
+  _ = read_survey(json.encode(file)) catch e {
+    expect errors.has(e.message)
+    return
+  }
+
+  expect errors.is_empty()
+}
+
+// If the figure is under its limit, this adds the error that would name it.
+fn draw_figure(edit rng: random.Rng, name: Str, limit: Int, edit errors: List<Text>) -> Int {
+  inches = if rng.below(10) == 0 { limit - 1 - rng.below(3) } else { limit + rng.below(2) }
+  if inches < limit {
+    errors.push("{name} is {inches} in, which is under {limit}. Is it in feet?")
+  }
+
+  inches
+}
+
+// The pole's range is the right way up, and its attachments are below its power.
+fn draw_pole(edit rng: random.Rng, number: Str, edit errors: List<Text>) -> PoleEntry {
+  loop {
+    var own = List<Text>()
+    usable_from = draw_figure(edit rng, "pole {number}: usable_from", 60, edit own)
+    usable_to = draw_figure(edit rng, "pole {number}: usable_to", 60, edit own)
+    lowest_power = draw_figure(edit rng, "pole {number}: lowest_power", 60, edit own)
+    attachments = List.filled_by(rng.below(4), _ => AttachmentEntry {
+      owner: "Cable",
+      height: draw_figure(edit rng, "pole {number}: height", 60, edit own),
+    })
+
+    if usable_from <= usable_to and attachments.all(entry => entry.height < lowest_power) {
+      errors.append(own)
+      return PoleEntry { number, usable_from, usable_to, lowest_power, attachments }
+    }
+  }
 }
 
 test "a damaged survey is read or refused, and never panics" (position: u16, new_byte: u8?) {

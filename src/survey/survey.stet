@@ -42,6 +42,18 @@ fn is_top_down(attachments: [Attachment]) -> Bool {
   every i in 1..attachments.size { attachments[i - 1].height >= attachments[i].height }
 }
 
+// No real figure is this small in inches, so a smaller one was probably typed in feet.
+pub const least_spacing = 4
+pub const least_safety_gap = 12
+pub const least_height = 60
+
+fn is_in_inches(pole: Pole) -> Bool {
+  pole.usable_from >= least_height
+    and pole.usable_to >= least_height
+    and pole.lowest_power >= least_height
+    and pole.attachments.all(attachment => attachment.height >= least_height)
+}
+
 pub data Survey {
   engineer: smtp.Mailbox,
   attachers: List<smtp.Mailbox>,
@@ -51,6 +63,9 @@ pub data Survey {
   poles: List<Pole>,
 }
   where new_attacher < attachers.size,
+    clearances.spacing >= least_spacing,
+    clearances.safety_gap >= least_safety_gap,
+    poles.all(pole => is_in_inches(pole)),
     is_label(engineer.name),
     attachers.all(attacher => is_label(attacher.name)),
     every pole in poles {
