@@ -23,6 +23,8 @@
 9. `shortest_move` changes only how far the short moves go. The same attachments move as without it,
    each in the same direction, and the strand's heights, the replacements and the counts are the same.
 10. A notice gives the same heights as `plan` prints.
+11. Nothing is planned, saved or sent from a survey with a `spacing` under 4, a `safety_gap` under 12,
+    or a `usable_from`, `usable_to`, `lowest_power` or `height` under 60.
 
 ## Other rules
 - The strand may go above the highest attachment or below the lowest, as well as between two.
@@ -48,7 +50,9 @@
 - Of two attachments at the same height, the one that the survey lists first counts as the upper.
 - An attachment that already breaks a rule is moved too, if it's below the power by even an inch.
 - A pole with no power needs a `lowest_power` that's well above its usable range. With 0, the survey
-  is refused if the pole has attachments, and otherwise the pole is listed for replacement.
+  is refused.
+- Of several figures under their limits, the error names `spacing`, then `safety_gap`, and then the
+  first pole's: its `usable_from`, its `lowest_power`, or else its first such `height` as listed.
 - `write` refuses a folder that's named as `.` or by a link, even if it's empty.
 - Two attachers may share an email address. Each still gets a notice of its own.
 - An attacher with no moves gets no notice. The new attacher always gets the summary, even if no pole

@@ -41,6 +41,12 @@ attachment:
 
     make-ready: pole P-7: Acme Cable at 320 in isn't below the lowest power, at 310 in
 
+It's also refused if a figure looks as if it's in feet: a `spacing` under 4, a `safety_gap` under 12,
+or a `usable_from`, `usable_to`, `lowest_power` or `height` under 60. The error names one of them,
+once the survey has no other mistake:
+
+    make-ready: pole P-2: height is 22 in, which is under 60. Is it in feet?
+
 ## Spans
 A pole's `span_from` has to name a pole that's earlier in the survey, or the survey is refused.
 Several poles may name the same one, and a pole without it starts a new route. Each pole has at most
@@ -182,11 +188,11 @@ that's named.
 - That nothing outside the planner crashes.
 
 ## What's checked at run time
-Whenever a survey is built, heights can't be negative, clearances and the shortest move are at least
-1, attachments are sorted from the top down and are below the power, owners are among the attachers,
-each span is from an earlier pole, and names and pole numbers have no control characters. There are
-also at most 2^56 lines, which is more than memory could hold. The proofs about the plan and the
-emails start from those facts.
+Whenever a survey is built, heights are at least 60, the spacing at least 4, the safety gap at least
+12 and the shortest move at least 1. Attachments are sorted from the top down and are below the
+power, owners are among the attachers, each span is from an earlier pole, and names and pole numbers
+have no control characters. There are also at most 2^56 lines, which is more than memory could hold.
+The proofs about the plan and the emails start from those facts.
 
 The time for a pole isn't limited. It grows with the cube of its attachments, to several seconds for
 1,000. A survey of 100,000 ordinary poles takes about a second, however its routes branch.

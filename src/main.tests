@@ -409,10 +409,16 @@ test "a line just below the power is planned, and so is a pole with no lines" wi
   with_example(() => {
     write_survey_of([
       pole_with_acme_at("P-7", 309),
-      pole_json("P-8", 0, []),
+      pole_json("P-8", 60, []),
       pole_json("P-9", 400, [("Acme Cable", 320)]),
     ])
     expect run_command("plan survey.json") == CommandResult { stdout: expected }
+
+    replace_in_survey(`"lowest_power": 60`, `"lowest_power": 0`)
+    expect run_command("plan survey.json") == CommandResult {
+      exit_code: 2,
+      stderr: "make-ready: pole P-8: lowest_power is 0 in, which is under 60. Is it in feet?\n",
+    }
   })
 }
 

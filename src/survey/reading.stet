@@ -5,7 +5,10 @@ import json { Json }
 import scan
 import smtp
 import unicode
-import ./survey { Attachment, Clearance, Clearances, Height, Label, Pole, Survey }
+import ./survey {
+  Attachment, Clearance, Clearances, Height, Label, Pole, Survey, least_height, least_safety_gap,
+  least_spacing,
+}
 
 // `message` says what's wrong and where, for the engineer.
 pub data InvalidSurvey { message: Text }
@@ -103,10 +106,15 @@ fn to_survey(file: SurveyFile) -> Survey {
 
   var attachers = List<smtp.Mailbox>()
   for entry in file.attachers { attachers.push(entry.to_mailbox()) }
+  engineer = file.engineer.to_mailbox()
+  new_attacher = directory.find(file.new_attacher, "new_attacher")
+
+  // This comes last, since any other mistake is reported first.
+  file.check_inches()
   Survey {
-    engineer: file.engineer.to_mailbox(),
+    engineer,
     attachers,
-    new_attacher: directory.find(file.new_attacher, "new_attacher"),
+    new_attacher,
     clearances: Clearances { spacing: file.spacing, safety_gap: file.safety_gap },
     shortest_move: file.shortest_move,
     poles,
@@ -142,6 +150,36 @@ fn invalid_json(text: Str, error: json.Error) -> InvalidSurvey {
   if not error.path.is_empty() { parts.push(error.path) }
   parts.push(reason)
   InvalidSurvey { message: parts.join(": ") }
+}
+
+// Refuses the first figure that's too small to be in inches.
+fn SurveyFile.check_inches(self) {
+  claim succeeds
+    == (@spacing >= 4 and @safety_gap >= 12 and every pole in @poles {
+      pole.usable_from >= 60
+        and pole.usable_to >= 60
+        and pole.lowest_power >= 60
+        and every listed in pole.attachments { listed.height >= 60 }
+    })
+
+  if @spacing < least_spacing { fail in_feet("spacing", @spacing, least_spacing) }
+  if @safety_gap < least_safety_gap { fail in_feet("safety_gap", @safety_gap, least_safety_gap) }
+  for pole in @poles {
+    pole.check_height("usable_from", pole.usable_from)
+    pole.check_height("usable_to", pole.usable_to)
+    pole.check_height("lowest_power", pole.lowest_power)
+    for listed in pole.attachments { pole.check_height("height", listed.height) }
+  }
+}
+
+fn PoleEntry.check_height(self, field: Str, inches: Int) {
+  if inches < least_height {
+    fail in_feet("pole {@number}: {field}", inches, least_height)
+  }
+}
+
+fn in_feet(figure: Str, inches: Int, least: Int) -> InvalidSurvey {
+  InvalidSurvey { message: "{figure} is {inches} in, which is under {least}. Is it in feet?" }
 }
 
 fn ContactEntry.to_mailbox(self) -> smtp.Mailbox {

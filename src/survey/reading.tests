@@ -15,7 +15,7 @@ const sample: Str = `
         {"owner": " CABLE", "height": 240},
         {"owner": "Fiber", "height": 220}
       ]},
-      {"number": "P-2", "usable_from": 200, "usable_to": 200, "lowest_power": 0, "attachments": []}
+      {"number": "P-2", "usable_from": 200, "usable_to": 200, "lowest_power": 60, "attachments": []}
     ]
   }
   `
@@ -105,8 +105,25 @@ test "an address that could reach someone else is refused" {
     == `Cable: "a@b.example, c@d.example" isn't an email address`
 }
 
+test "any other mistake is reported before a figure in feet" {
+  (piece, replacement): (Str, Str) = each(
+    ("216", "301"),
+    ("310", "20"),
+    (" CABLE", "Cabel"),
+    ("P-2", "p-1"),
+    (`"P-2"`, `"P-2", "span_from": "P-9"`),
+    (`"usable_from": 200`, `"usable_from": 201`),
+    ("ops@cable.example", "ops"),
+    ("dana@poles.example", "dana"),
+    (`"new_attacher": "Fiber"`, `"new_attacher": "Fibre"`),
+  )
+  feet = sample.replace(`"poles"`, `"spacing": 1, "safety_gap": 3, "poles"`).replace("220", "18")
+  expect refusal(sample, feet).ends_with("Is it in feet?")
+  expect refusal(sample, feet.replace(piece, replacement)) == refusal(piece, replacement)
+}
+
 // These ranges are small, so that lines are often level with the power and with each other.
-type SmallHeight = Int where 0 <= it <= 6
+type SmallHeight = Int where 60 <= it <= 66
 type Owner = Size where it < 3
 data DrawnPole { power: SmallHeight, lines: List<(Owner, SmallHeight)> }
 
@@ -115,7 +132,7 @@ const owner_names: List<Text> = ["Cable", "Phone", "Fiber"]
 fn sample_with(poles: [DrawnPole]) -> SurveyFile {
   entries = List.filled_by(poles.size, at => PoleEntry {
     number: "P-{at}",
-    usable_from: 0,
+    usable_from: 60,
     usable_to: 300,
     lowest_power: poles[at].power,
     attachments: poles[at].lines.map(((owner, height)) => {
@@ -129,7 +146,7 @@ fn sample_with(poles: [DrawnPole]) -> SurveyFile {
 // Returns the first pole's highest line that isn't below the power, as the error words it.
 fn first_hazard(poles: [DrawnPole]) -> Text? {
   for at, pole in poles {
-    for height in reverse pole.power..=6 {
+    for height in reverse pole.power..=66 {
       (owner, _) = pole.lines.first_where(line => line.1 == height) else continue
       line = "{owner_names[owner]} at {height} in"
       return "pole P-{at}: {line} isn't below the lowest power, at {pole.power} in"
