@@ -864,3 +864,83 @@ test "figures that are just at their limits are planned" with scenarios {
     expect run_command("plan survey.json") == CommandResult { stdout: expected }
   })
 }
+
+// Both lines are at the foot of the usable range, so the upper one has to be raised.
+fn level_pole(number: Str, first: Str, second: Str) -> Text {
+  usable_from(240, pole_json(number, 310, [(first, 240), (second, 240)]))
+}
+
+test "two level lines take the order that they have on the next pole" with scenarios {
+  expected = """
+    Pole P-1: new strand at 270 in
+      Acme Cable: raise from 240 to 252 in
+    Pole P-2: new strand at 270 in
+    2 poles, 1 move, 0 replacements
+    1 span, 0 extra moves
+
+    """
+  with_example(() => {
+    write_survey_of([
+      level_pole("P-1", "Valley Telephone", "Acme Cable"),
+      after("P-1", cable_and_phone("P-2", 310, 246, 228)),
+    ])
+    expect run_command("plan survey.json") == CommandResult { stdout: expected }
+    expect run_command("write survey.json emails") == CommandResult {
+      stdout: "notice-1-acme-cable.eml is for plant@acme.example\nsummary.eml is for build@bright.example\n",
+    }
+  })
+}
+
+test "the earliest pole where two lines aren't level gives their order" with scenarios {
+  expected = """
+    Pole P-1: new strand at 270 in
+      Acme Cable: raise from 240 to 252 in
+    Pole P-2: new strand at 270 in
+      Acme Cable: raise from 240 to 252 in
+    Pole T-1: new strand at 270 in
+    Pole P-3: new strand at 270 in
+      Acme Cable: raise from 240 to 252 in
+    Pole P-4: new strand at 270 in
+    5 poles, 3 moves, 0 replacements
+    4 spans, 0 extra moves
+
+    """
+  with_example(() => {
+    write_survey_of([
+      level_pole("P-1", "Valley Telephone", "Acme Cable"),
+      after("P-1", level_pole("P-2", "Valley Telephone", "Acme Cable")),
+      after("P-2", pole_json("T-1", 310, [("Valley Telephone", 228), ("Acme Cable", 246)])),
+      after("P-2", level_pole("P-3", "Valley Telephone", "Acme Cable")),
+      after("P-3", pole_json("P-4", 310, [("Valley Telephone", 246), ("Acme Cable", 228)])),
+    ])
+    expect run_command("plan survey.json") == CommandResult { stdout: expected }
+  })
+}
+
+test "lines that stay level follow the first listing, and three aren't level" with scenarios {
+  expected = """
+    Pole P-1: new strand at 270 in
+      Valley Telephone: raise from 240 to 252 in
+    Pole P-2: new strand at 270 in
+      Valley Telephone: raise from 240 to 252 in
+    Pole Q-1: new strand at 300 in
+      Acme Cable: raise from 240 to 252 in
+    Pole Q-2: new strand at 300 in
+      Acme Cable: raise from 240 to 264 in
+      City Signals: raise from 240 to 252 in
+    4 poles, 5 moves, 0 replacements
+    2 spans, 0 extra moves
+
+    """
+  three =
+    pole_json("Q-2", 340, [("Acme Cable", 240), ("City Signals", 240), ("Valley Telephone", 240)])
+  with_example(() => {
+    write_survey_of([
+      level_pole("P-1", "Valley Telephone", "Acme Cable"),
+      after("P-1", level_pole("P-2", "Acme Cable", "Valley Telephone")),
+      level_pole("Q-1", "Valley Telephone", "Acme Cable").replace("310", "340"),
+      after("Q-1", usable_from(240, three)),
+    ])
+    expect run_command("plan survey.json") == CommandResult { stdout: expected }
+  })
+}
