@@ -13,7 +13,8 @@
 3. The attachments end up in the order that they started in, and that includes the power: every one
    that's told to move starts below the power, and ends below it.
 4. No plan without a crossing has fewer moves over the whole survey. This replaces SPEC.md's rule of
-   the fewest moves on each pole, which still holds for a pole that's on no span.
+   the fewest moves on each pole, which still holds for a pole that's on no span. Attachments at the
+   same height get their order first, and the other order doesn't count, even if it would save moves.
 5. A pole is listed for replacement when no arrangement fits on it, and only then, whatever its spans.
 6. Each move is in exactly one email, its owner's, and a pole with no moves is in nobody's notice.
 7. Each pole of the survey is in the summary exactly once: to be replaced, or with the strand height
@@ -25,6 +26,7 @@
 10. A notice gives the same heights as `plan` prints.
 11. Nothing is planned, saved or sent from a survey with a `spacing` under 4, a `safety_gap` under 12,
     or a `usable_from`, `usable_to`, `lowest_power` or `height` under 60.
+12. Two lines that are level at both ends of a span end up in the same order at both.
 
 ## Other rules
 - The strand may go above the highest attachment or below the lowest, as well as between two.
@@ -47,7 +49,7 @@
   that takes the strand, with or without moves, in the survey's order. If there's no such pole, the
   table and its sentence are left out.
 - Attachers' names and pole numbers are compared without regard to case or to spaces around them.
-- Of two attachments at the same height, the one that the survey lists first counts as the upper.
+- A pole that's replaced counts like any other when level lines are followed, and can give their order.
 - An attachment that already breaks a rule is moved too, if it's below the power by even an inch.
 - A pole with no power needs a `lowest_power` that's well above its usable range. With 0, the survey
   is refused.

@@ -69,10 +69,25 @@ the other. That may take more moves on a pole than it would need alone, as in
 An owner with attachments on both poles of a span has a line along it. The survey doesn't say which
 attachments are joined, so **an owner's are paired from the top down,** highest with highest. One
 that's left over has no line on that span, and the strand may pass it. If the real lines run some
-other way, check that span by hand. Existing lines may swap order between two poles.
+other way, check that span by hand.
 
 Spans don't change which poles need replacement. The lines keep their order on the new pole, and the
 plan leaves the strand a place in that order with no crossing on any side. That place isn't printed.
+
+## Lines at the same height
+Two attachments are *level* if they're the only two at one height on a pole. Their two lines are
+followed along every span that carries both, in either direction, through any poles where they're
+level again, and get one order on all of those poles. Of the poles that they reach where they aren't
+level, the earliest in the survey gives it. If there's none, the first listed on the earliest of the
+level poles goes on top. Three or more at one height aren't level, and the first listed is the
+highest.
+
+**Existing lines can still swap order along a span,** and nothing warns of it:
+- If they aren't level at either end, and the survey has them in different orders there.
+- If they're level between poles that have them in different orders. They follow the earliest of
+  those, and swap on the span to each one that differs from it.
+- If they're among three or more at one height, and aren't listed in their real order. That listing
+  counts as their order on that pole, in both of the cases above.
 
 ## Short moves
 A crew can't drill a new bolt hole right beside the old one. Once the plan is chosen, each move
@@ -134,8 +149,8 @@ that's named.
 - On a replaced pole, there's a place for the strand that crosses no line. It isn't printed or
   emailed, so whoever sets the new pole has to find it.
 - No plan that keeps those rules has fewer moves over the whole survey. If two attachments are at the
-  same height, that's only among the plans that keep the first listed on top. Listing them the other
-  way round may save moves.
+  same height, that's only among the plans that keep [the order they're given](#lines-at-the-same-height).
+  The other order may save moves.
 - A pole's extra moves are its moves less the fewest that it would need alone. Printing them and
   adding them up are only tested.
 - There's one move for each attachment whose height changes, and no other.
@@ -172,6 +187,7 @@ that's named.
   defaults, and which of several attachments at the same height is whose. Names are compared, and
   addresses parsed, by libraries that the proofs take as they are.
 - The choice among plans with equally few moves, against a search of every plan on small surveys.
+- Which of two level lines goes on top, against a model that follows them from pole to pole.
 - Which move is lengthened when there's room for only one of two, against a search of every choice.
 - What `plan` prints. One test plans 20,000 poles, compares the printed plan with the saved emails,
   and carries out their moves. Another plans 100,000 in a row, and all branching from the first, and

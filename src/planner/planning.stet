@@ -7,6 +7,7 @@ import ./layout {
   Layout, Placement, is_sound, keeps_sides, lay_out, total_moves, uncrossed_keeps_sides,
 }
 import ./lengthening { lengthen_moves }
+import ./ties { order_level_lines }
 
 // `pole` is the pole's number, and `owner` is a position in the survey's `attachers`.
 pub data Move { pole: Label, owner: Size, from: Int, to: Int }
@@ -28,32 +29,31 @@ pub fn plan_survey(surveyed: Survey) -> Plan {
   claim never panics except ["deep recursion"]
 
   claim result.poles.size == surveyed.poles.size
-  spec laid_out = lay_out(surveyed.poles, surveyed.clearances)
+  spec ordered = order_level_lines(surveyed.poles)
+  spec laid_out = lay_out(ordered, surveyed.clearances)
   spec placed =
-    lengthen_moves(laid_out.placements, surveyed.poles, surveyed.clearances, surveyed.shortest_move)
-  claim every at, pole in surveyed.poles {
+    lengthen_moves(laid_out.placements, ordered, surveyed.clearances, surveyed.shortest_move)
+  claim every at, pole in ordered {
     result.poles[at] == plan_pole(pole, placed[at], laid_out.moves_alone[at])
   }
 
   // What `lay_out` promises still holds once the short moves are lengthened.
-  claim is_sound(placed, surveyed.poles, surveyed.clearances)
+  claim is_sound(placed, ordered, surveyed.clearances)
   claim every other: List<Placement> {
-    if is_sound(other, surveyed.poles, surveyed.clearances) {
-      total_moves(placed, surveyed.poles) <= total_moves(other, surveyed.poles)
+    if is_sound(other, ordered, surveyed.clearances) {
+      total_moves(placed, ordered) <= total_moves(other, ordered)
     }
   }
 
-  claim every at, pole in surveyed.poles {
+  claim every at, pole in ordered {
     if placed[at] is :attach(arrangement) { keeps_order(arrangement, pole) }
   }
 
-  claim every at, pole in surveyed.poles {
-    if pole.span_from is some(from) {
-      keeps_sides(surveyed.poles[from], placed[from], pole, placed[at])
-    }
+  claim every at, pole in ordered {
+    if pole.span_from is some(from) { keeps_sides(ordered[from], placed[from], pole, placed[at]) }
   } by {
     if pole.span_from is some(from) {
-      uncrossed_keeps_sides(surveyed.poles[from], placed[from], pole, placed[at])
+      uncrossed_keeps_sides(ordered[from], placed[from], pole, placed[at])
     }
   }
 
@@ -71,12 +71,13 @@ pub fn plan_survey(surveyed: Survey) -> Plan {
     }
   }
 
-  Layout { placements: chosen, moves_alone } = lay_out(surveyed.poles, surveyed.clearances)
-  placements = lengthen_moves(chosen, surveyed.poles, surveyed.clearances, surveyed.shortest_move)
+  poles = order_level_lines(surveyed.poles)
+  Layout { placements: chosen, moves_alone } = lay_out(poles, surveyed.clearances)
+  placements = lengthen_moves(chosen, poles, surveyed.clearances, surveyed.shortest_move)
   Plan {
     poles: List.filled_by(
       placements.size,
-      at => plan_pole(surveyed.poles[at], placements[at], moves_alone[at]),
+      at => plan_pole(poles[at], placements[at], moves_alone[at]),
     ),
   }
 }

@@ -25,12 +25,21 @@ internal fn lines_between(before: [Attachment], after: [Attachment]) -> List<Lin
   }
 
   var lines = List<Line>()
-  for to, attachment in after {
-    rank = after[..to].count(above => above.owner == attachment.owner)
-    if find_owned(before, attachment.owner, rank) is some(from) { lines.push(Line { from, to }) }
+  for to in 0..after.size {
+    if other_end(to, after, before) is some(from) { lines.push(Line { from, to }) }
   }
 
   lines
+}
+
+// Returns where the line of the attachment at `at` meets the other pole of a span, if it has one.
+internal fn other_end(at: Int, here: [Attachment], there: [Attachment]) -> Size? {
+  require 0 <= at < here.size
+  claim if result is some(end) { end < there.size }
+  claim every end in 0..there.size { (result == end) == is_line(end, at, there, here) }
+
+  owner = here[at].owner
+  find_owned(there, owner, here[..at].count(above => above.owner == owner))
 }
 
 // Returns the position of the owner's attachment that has `rank` more of that owner's above it.

@@ -228,7 +228,7 @@ fn PoleEntry.to_pole(
     attachments.push(Attachment { owner: directory.find(entry.owner, place), height: entry.height })
   }
 
-  // The sort is stable, so of two at the same height, the first listed counts as the upper one.
+  // The sort is stable, so attachments at the same height stay in the order they were listed.
   spec unsorted = attachments
   attachments.sort_by(attachment => -attachment.height)
   proof permutation_map(attachments, unsorted, attachment => attachment.height)
