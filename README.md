@@ -146,6 +146,9 @@ that's named.
 - The strand crosses no line on any span, if each owner's attachments are paired from the top down.
   If they're really joined some other way, it may cross one. But no owner is ever all above the
   strand on one pole and all below it on the next.
+- Two lines that are level at both ends of a span end up in the same order at both. So do two that
+  are level just at the end that the span leads to. Ordering them keeps each attachment's owner
+  and height.
 - On a replaced pole, there's a place for the strand that crosses no line. It isn't printed or
   emailed, so whoever sets the new pole has to find it.
 - No plan that keeps those rules has fewer moves over the whole survey. If two attachments are at the
@@ -187,7 +190,8 @@ that's named.
   defaults, and which of several attachments at the same height is whose. Names are compared, and
   addresses parsed, by libraries that the proofs take as they are.
 - The choice among plans with equally few moves, against a search of every plan on small surveys.
-- Which of two level lines goes on top, against a model that follows them from pole to pole.
+- Which of two level lines goes on top when a later pole or the listing gives their order, and that
+  three at one height keep theirs, against a model that follows the lines from pole to pole.
 - Which move is lengthened when there's room for only one of two, against a search of every choice.
 - What `plan` prints. One test plans 20,000 poles, compares the printed plan with the saved emails,
   and carries out their moves. Another plans 100,000 in a row, and all branching from the first, and

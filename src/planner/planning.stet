@@ -7,7 +7,8 @@ import ./layout {
   Layout, Placement, is_sound, keeps_sides, lay_out, total_moves, uncrossed_keeps_sides,
 }
 import ./lengthening { lengthen_moves }
-import ./ties { order_level_lines }
+import ./spans { is_line }
+import ./ties { is_level_pair, is_reordering, order_level_lines }
 
 // `pole` is the pole's number, and `owner` is a position in the survey's `attachers`.
 pub data Move { pole: Label, owner: Size, from: Int, to: Int }
@@ -30,6 +31,7 @@ pub fn plan_survey(surveyed: Survey) -> Plan {
 
   claim result.poles.size == surveyed.poles.size
   spec ordered = order_level_lines(surveyed.poles)
+  claim every at, pole in surveyed.poles { is_reordering(ordered[at], pole) }
   spec laid_out = lay_out(ordered, surveyed.clearances)
   spec placed =
     lengthen_moves(laid_out.placements, ordered, surveyed.clearances, surveyed.shortest_move)
@@ -57,6 +59,13 @@ pub fn plan_survey(surveyed: Survey) -> Plan {
     }
   }
 
+  // Two lines that are level on a pole end up in the same order there as on the pole before it.
+  claim every at, pole in ordered {
+    if pole.span_from is some(from) {
+      not swaps_level_lines(ordered[from], placed[from], pole, placed[at])
+    }
+  }
+
   // However long the shortest move is, no crew is sent into the safety gap or out of the range.
   claim every at, pole in surveyed.poles {
     every move in moves_in(result.poles[at].work) {
@@ -80,6 +89,32 @@ pub fn plan_survey(surveyed: Survey) -> Plan {
       at => plan_pole(poles[at], placements[at], moves_alone[at]),
     ),
   }
+}
+
+// Two lines are level on the second pole, and end up in one order there and the other on the first.
+spec fn swaps_level_lines(
+  before: Pole,
+  on_before: Placement,
+  after: Pole,
+  on_after: Placement,
+) -> Bool {
+  any upper in 0..after.attachments.size {
+    is_level_pair(upper, after.attachments) and any first in 0..before.attachments.size {
+      any second in 0..before.attachments.size {
+        is_line(first, upper, before.attachments, after.attachments)
+          and is_line(second, upper + 1, before.attachments, after.attachments)
+          and ends_higher(first, second, on_before) != ends_higher(upper, upper + 1, on_after)
+      }
+    }
+  }
+}
+
+// On a replaced pole, the attachments have no heights, and keep their order.
+spec fn ends_higher(one: Int, other: Int, placement: Placement) -> Bool {
+  :attach(arrangement) = placement else return one < other
+  arrangement.heights.get(one) is some(height)
+    and arrangement.heights.get(other) is some(lower)
+    and height > lower
 }
 
 fn plan_pole(pole: Pole, placement: Placement, moves_alone: Int) -> PolePlan {

@@ -1,7 +1,9 @@
 // Decides which of two attachments at the same height is the upper, so that their lines don't
 // cross.
+part proofs/ties
+
 import survey { Attachment, Pole }
-import ./spans { lines_between, other_end }
+import ./spans { is_line, lines_between, other_end }
 
 // The attachment at `upper` and the next are *level*: they're the only two at their height.
 fn is_level(upper: Int, attachments: [Attachment]) -> Bool {
@@ -9,6 +11,40 @@ fn is_level(upper: Int, attachments: [Attachment]) -> Bool {
   attachments.get(upper + 1)?.height == height
     and attachments.get(upper + 2)?.height != height
     and attachments.get(upper - 1)?.height != height
+}
+
+// The poles are the same, but for the order of attachments that are at one height.
+pub spec fn is_reordering(ordered: Pole, listed: Pole) -> Bool {
+  ordered.number == listed.number
+    and ordered.span_from == listed.span_from
+    and ordered.usable_from == listed.usable_from
+    and ordered.usable_to == listed.usable_to
+    and ordered.lowest_power == listed.lowest_power
+    and has_same_heights(ordered.attachments, listed.attachments)
+    and is_permutation(ordered.attachments, listed.attachments)
+}
+
+spec fn has_same_heights(one: [Attachment], other: [Attachment]) -> Bool {
+  one.size == other.size and every at, attachment in one { attachment.height == other[at].height }
+}
+
+// The attachments at `upper` and just below it are the only two at their height.
+pub spec fn is_level_pair(upper: Int, attachments: [Attachment]) -> Bool {
+  0 <= upper < attachments.size - 1 and every at, attachment in attachments {
+    (attachment.height == attachments[upper].height) == (at == upper or at == upper + 1)
+  }
+}
+
+// If the lines of the attachments at `upper` and just below it both come from the pole before, they
+// have the same order there.
+pub spec fn follows_span(upper: Int, before: [Attachment], after: [Attachment]) -> Bool {
+  every first in 0..before.size {
+    every second in 0..before.size {
+      if is_line(first, upper, before, after) and is_line(second, upper + 1, before, after) {
+        first < second
+      }
+    }
+  }
 }
 
 // Two level attachments, by the positions of their pole and of the first of them.
@@ -19,6 +55,18 @@ data Parting { pole: Int, top_owner: Size }
 
 // Returns the poles with each two level attachments in the order that their lines have elsewhere.
 internal fn order_level_lines(poles: [Pole]) -> List<Pole> {
+  proved require every at, pole in poles { pole.span_from is not some(from) or from < at }
+  claim result.size == poles.size and every at, pole in poles { is_reordering(result[at], pole) }
+  claim every pole in result {
+    if pole.span_from is some(from) {
+      every upper in 0..pole.attachments.size {
+        if is_level_pair(upper, pole.attachments) {
+          follows_span(upper, result[from].attachments, pole.attachments)
+        }
+      }
+    }
+  }
+
   partings = find_partings(poles)
   var ordered = List<Pole>()
   for at, pole in poles {
@@ -37,7 +85,18 @@ fn order_on_pole(
   before: [Attachment],
   partings: Map<Pair, Parting>,
 ) -> List<Attachment> {
+  claim has_same_heights(result, old attachments) and is_permutation(result, old attachments)
+  claim every upper in 0..result.size {
+    if is_level(upper, result) { follows_span(upper, before, result) }
+  }
+
   for upper in 0..attachments.size {
+    invariant has_same_heights(attachments, old attachments)
+      and is_permutation(attachments, old attachments)
+    invariant every done in 0..upper {
+      if is_level(done, attachments) { follows_span(done, before, attachments) }
+    }
+
     if not is_level(upper, attachments) { continue }
 
     // If both lines come from that pole, it's earlier than any other that they could part on, or
@@ -49,7 +108,32 @@ fn order_on_pole(
         and parting.top_owner != attachments[upper].owner
     }
 
-    if is_upside_down { attachments.swap(upper, upper + 1) }
+    spec listed = attachments
+    spec is_one_owner = listed[upper].owner == listed[upper + 1].owner
+    prove if is_one_owner { follows_span(upper, before, listed) } by {
+      own_lines_follow_span(upper, before, listed)
+    }
+
+    if not is_upside_down {
+      prove follows_span(upper, before, listed)
+      continue
+    }
+
+    attachments.swap(upper, upper + 1)
+    prove is_swap(upper, listed, attachments)
+    prove if is_one_owner { attachments == listed }
+    prove if not is_one_owner { follows_span(upper, before, attachments) } by {
+      swap_turns_lines_over(upper, before, listed, attachments)
+    }
+
+    prove every done in 0..upper {
+      if is_level(done, attachments) { follows_span(done, before, attachments) }
+    } by {
+      if is_level(done, attachments) {
+        prove done + 1 < upper and is_level(done, listed)
+        swap_leaves_lines_above(done, upper, before, listed, attachments)
+      }
+    }
   }
 
   attachments
