@@ -944,3 +944,42 @@ test "lines that stay level follow the first listing, and three aren't level" wi
     expect run_command("plan survey.json") == CommandResult { stdout: expected }
   })
 }
+
+fn write_survey_with_no_room() {
+  write_survey_with_shortest(4, [usable_from(246, cable_and_phone("P-1", 310, 268, 246))])
+}
+
+const no_room_warning: Str = "make-ready: warning: pole P-1: Acme Cable: raise from 268 to 270 in has no room to be lengthened to 4 in\n"
+
+test "write and send warn of a move that has no room, and go on" with scenarios {
+  (command, stdout): (Text, Text) = each(
+    (
+      "write survey.json emails",
+      "notice-1-acme-cable.eml is for plant@acme.example\nsummary.eml is for build@bright.example\n",
+    ),
+    (
+      "send survey.json",
+      "notice-1-acme-cable to plant@acme.example: sent\nsummary to build@bright.example: sent\n",
+    ),
+    ("send survey.json --only summary", "summary to build@bright.example: sent\n"),
+  )
+  with_relay(() => {
+    write_survey_with_no_room()
+    expect run_command(command) == CommandResult { stdout, stderr: no_room_warning }
+  })
+}
+
+test "the warnings come first, even if nothing can be saved or sent" with scenarios {
+  (command, exit_code): (Text, Int) = each(
+    ("write survey.json survey.json", 3),
+    ("send survey.json --only acme", 2),
+    ("send survey.json", 1),
+  )
+  with_relay(() => {
+    write_survey_with_no_room()
+    set_peer("smtp", :down)
+    failed = run_command(command)
+    expect failed.exit_code == exit_code
+    expect failed.stderr.starts_with(no_room_warning) and failed.stderr.count("\n") == 2
+  })
+}
