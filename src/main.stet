@@ -8,7 +8,7 @@ import system
 import mailing/letters { Letter, letters_for }
 import mailing/outbox
 import mailing/sending { Delivery, Mailer }
-import planner/planning { plan_survey }
+import planner/planning { Plan, plan_survey }
 import survey/reading { read_survey }
 import ./report
 
@@ -16,6 +16,17 @@ import ./report
 claim never uses network except [Mailer.send]
 claim never uses Mailer.send except [send_letters]
 claim never uses send_letters except [send_emails]
+
+// No email is saved or sent until the warnings of the plan that it's from have been printed.
+claim before outbox.save_letters(_, letters, _) {
+  any print_warnings(plan, surveyed) returned _ { letters == letters_for(plan, surveyed) }
+}
+
+claim before send_letters(_, letters) {
+  any print_warnings(plan, surveyed) returned _ {
+    every letter in letters { letters_for(plan, surveyed).has(letter) }
+  }
+}
 
 // Plans the fewest attachment moves that make room for a new strand on the poles of a survey.
 data Options { command: Command }
@@ -50,6 +61,10 @@ fn print(text: Str) {
 fn print_plan(surveyed: Survey) {
   plan = plan_survey(surveyed)
   print(report.describe(plan, surveyed))
+  print_warnings(plan, surveyed)
+}
+
+fn print_warnings(plan: Plan, surveyed: Survey) {
   for warning in report.short_move_warnings(plan, surveyed) {
     io.print_error("make-ready: warning: {warning}")
   }
