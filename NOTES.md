@@ -1,12 +1,5 @@
 # Notes
 
-## Open question
-- What should happen to a short move that has no room to be lengthened? Raising 268 to 270 in, just
-  40 below the power, can't become 272 without entering the safety gap. A longer move can also leave
-  the usable range, come too close to another line, or make a crossing. For now rules 1, 2, 3 and 8
-  outrank `shortest_move`: that move stays as it was planned, still too short to drill, and `plan`
-  warns of it. Some could be mended by moving the strand or another line, which the ticket rules out.
-
 ## Rules that must always hold
 1. No line is planned closer to power than the safety gap, or outside the pole's usable range.
 2. No two communications lines, the new strand included, are planned closer than the spacing.
@@ -27,6 +20,7 @@
 11. Nothing is planned, saved or sent from a survey with a `spacing` under 4, a `safety_gap` under 12,
     or a `usable_from`, `usable_to`, `lowest_power` or `height` under 60.
 12. Two lines that are level at both ends of a span end up in the same order at both.
+13. `write` and `send` give the same warnings as `plan`, before they save or send anything.
 
 ## Other rules
 - The strand may go above the highest attachment or below the lowest, as well as between two.
@@ -35,8 +29,10 @@
 - If tied plans first differ on a pole where both have the strand at the same height, the one with
   fewer lines above the strand is chosen.
 - In a tie, the strand's unprinted place on a replaced pole counts, and the higher place wins.
-- A short move is lengthened to exactly `shortest_move` or not at all. One that has no room doesn't
-  stop the others on its pole.
+- A short move is lengthened to exactly `shortest_move` or not at all. Rules 1, 2, 3 and 8 outrank
+  it, so one that has no room stays as planned. That doesn't stop the others on its pole.
+- `write` and `send` warn even if they then refuse the folder, an `--only` name or a setting. Warnings
+  that can't be written don't stop a command or change its exit code.
 - If a lowering and a raise go toward each other, and there's room to lengthen only one of them, the
   lowering is lengthened.
 - A lengthened move may pass the strand's height only if the attachment has no line on any span. One

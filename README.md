@@ -98,9 +98,13 @@ to 248. Nothing else about the plan changes.
 **A move stays short if there's no room to lengthen it.** That's when it would end in the safety
 gap, outside the usable range, closer than the spacing to another line or the strand, or past
 another attachment, or if it would take a line on a span to the other side of the strand. Such a
-move is printed and emailed as it was planned, so it still has to be dealt with by hand. `plan`
-warns of each on standard error and exits with 0. `write` and `send` don't warn, so run `plan`
-first:
+move is printed and emailed as it was planned, so it still has to be dealt with by hand. There's a
+[warning](#warnings) for each.
+
+## Warnings
+All three commands print the same warnings on standard error. `write` and `send` print them before
+they save or send anything, even with `--only`, and then go on. A warning changes no email and no
+exit code.
 
     make-ready: warning: pole P-1: Acme Cable: raise from 268 to 270 in has no room to be lengthened to 4 in
 
@@ -166,6 +170,8 @@ that's named.
 - Planning ends, and can't crash unless it runs out of memory or stack.
 
 **The emails.**
+- No email is saved or sent until its plan has been through the step that prints the warnings. Which
+  warnings that prints is only tested.
 - Each attacher with moves has one notice, addressed to it, and nobody else has one.
 - A notice's table has one row for each of that attacher's moves, and no other. The row gives the
   pole's number, raise or lower, the old height and the new, in that order.

@@ -71,7 +71,9 @@ fn print_warnings(plan: Plan, surveyed: Survey) {
 }
 
 fn write_emails(surveyed: Survey, folder: Path) {
-  letters = letters_for(plan_survey(surveyed), surveyed)
+  plan = plan_survey(surveyed)
+  print_warnings(plan, surveyed)
+  letters = letters_for(plan, surveyed)
   outbox.save_letters(folder, letters, surveyed.engineer) catch e {
     fail Failure.output_failed("can't make the folder {folder}: {e}")
   }
@@ -91,7 +93,9 @@ fn send_emails(surveyed: Survey, options: SendOptions) {
   claim send_letters.calls.size <= 1
   claim if succeeds { send_letters returned _ }
 
-  letters = select(letters_for(plan_survey(surveyed), surveyed), options.only)
+  plan = plan_survey(surveyed)
+  print_warnings(plan, surveyed)
+  letters = select(letters_for(plan, surveyed), options.only)
   var mailer = Mailer.from_env(surveyed.engineer, uses_tls: not options.no_tls) catch e {
     fail Failure.bad_input("{e}")
   }

@@ -977,7 +977,7 @@ test "the warnings come first, even if nothing can be saved or sent" with scenar
   )
   with_relay(() => {
     write_survey_with_no_room()
-    set_peer("smtp", :down)
+    set_peer("smtp", :down, optional: true)
     failed = run_command(command)
     expect failed.exit_code == exit_code
     expect failed.stderr.starts_with(no_room_warning) and failed.stderr.count("\n") == 2

@@ -86,7 +86,8 @@ for pole, before, after in zip(poles, pole_texts(plain.stdout), pole_texts(longe
 
 assert warnings and longer.stderr.splitlines() == warnings
 
-run("write", "survey.json", "emails", shortest_move=SHORTEST)
+written = run("write", "survey.json", "emails", shortest_move=SHORTEST)
+assert written.stderr == longer.stderr
 emailed = []
 for path in pathlib.Path("emails").glob("notice-*"):
     message = email.message_from_bytes(path.read_bytes())
