@@ -983,3 +983,50 @@ test "the warnings come first, even if nothing can be saved or sent" with scenar
     expect failed.stderr.starts_with(no_room_warning) and failed.stderr.count("\n") == 2
   })
 }
+
+test "an entry that's listed twice is planned as two, with a warning" with scenarios {
+  pasted = pole_json("P-1", 280, [
+    ("Valley Telephone", 216),
+    ("Acme Cable", 228),
+    ("valley telephone", 216),
+  ])
+  (command, stdout): (Text, Text) = each(
+    ("plan survey.json", "Pole P-1: needs replacement\n1 pole, 0 moves, 1 replacement\n"),
+    ("write survey.json emails", "summary.eml is for build@bright.example\n"),
+    ("send survey.json", "summary to build@bright.example: sent\n"),
+  )
+  with_relay(() => {
+    write_survey_of([pasted])
+    expect run_command(command) == CommandResult {
+      stdout,
+      stderr: "make-ready: warning: pole P-1: Valley Telephone is listed more than once at 216 in\n",
+    }
+  })
+}
+
+test "each repeated entry has one warning, before those of short moves" with scenarios {
+  command: Text = each("plan survey.json", "write survey.json emails", "send survey.json")
+  repeats = """
+    make-ready: warning: pole P-9: Acme Cable is listed more than once at 250 in
+    make-ready: warning: pole P-9: Valley Telephone is listed more than once at 220 in
+    make-ready: warning: pole P-9: Acme Cable is listed more than once at 220 in
+    make-ready: warning: pole P-2: Acme Cable is listed more than once at 240 in
+
+    """
+  (cable, phone) = ("Acme Cable", "Valley Telephone")
+  with_relay(() => {
+    write_survey_with_shortest(4, [
+      usable_from(246, cable_and_phone("P-1", 310, 268, 246)),
+      pole_json("P-9", 310, [
+        (phone, 220),
+        (cable, 220),
+        (cable, 250),
+        (cable, 220),
+        (phone, 220),
+        (cable, 250),
+      ]),
+      pole_json("P-2", 310, [(cable, 240), (cable, 240), (cable, 240)]),
+    ])
+    expect run_command(command).stderr == repeats + no_room_warning
+  })
+}
