@@ -65,7 +65,7 @@ fn print_plan(surveyed: Survey) {
 }
 
 fn print_warnings(plan: Plan, surveyed: Survey) {
-  for warning in report.short_move_warnings(plan, surveyed) {
+  for warning in report.warnings_of(plan, surveyed) {
     io.print_error("make-ready: warning: {warning}")
   }
 }

@@ -32,8 +32,13 @@ pub fn describe(plan: Plan, surveyed: Survey) -> Text {
   text
 }
 
+// Returns all that the engineer should know before acting on the plan.
+pub fn warnings_of(plan: Plan, surveyed: Survey) -> List<Text> {
+  short_move_warnings(plan, surveyed)
+}
+
 // Returns a warning for each move that's still too short to drill.
-pub fn short_move_warnings(plan: Plan, surveyed: Survey) -> List<Text> {
+fn short_move_warnings(plan: Plan, surveyed: Survey) -> List<Text> {
   var warnings = List<Text>()
   for pole in plan.poles {
     :attach(_, moves) = pole.work else continue
