@@ -31,6 +31,8 @@
 - In a tie, the strand's unprinted place on a replaced pole counts, and the higher place wins.
 - A short move is lengthened to exactly `shortest_move` or not at all. Rules 1, 2, 3 and 8 outrank
   it, so one that has no room stays as planned. That doesn't stop the others on its pole.
+- On one pole, the warnings of repeated entries go from the top down, and at one height by each
+  owner's first entry.
 - `write` and `send` warn even if they then refuse the folder, an `--only` name or a setting. Warnings
   that can't be written don't stop a command or change its exit code.
 - If a lowering and a raise go toward each other, and there's room to lengthen only one of them, the

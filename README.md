@@ -106,7 +106,12 @@ All three commands print the same warnings on standard error. `write` and `send`
 they save or send anything, even with `--only`, and then go on. A warning changes no email and no
 exit code.
 
-    make-ready: warning: pole P-1: Acme Cable: raise from 268 to 270 in has no room to be lengthened to 4 in
+First, in the survey's order of poles, there's one for each owner that's listed more than once at one
+height on a pole. Each entry is planned as an attachment of its own, so one that was pasted twice can
+get the pole marked for replacement. Then there's one for each move that stays short:
+
+    make-ready: warning: pole P-1: Valley Telephone is listed more than once at 216 in
+    make-ready: warning: pole P-2: Acme Cable: raise from 268 to 270 in has no room to be lengthened to 4 in
 
 ## The emails
 A notice doesn't say whose move comes first, since only the final heights are planned. A crew may

@@ -34,7 +34,25 @@ pub fn describe(plan: Plan, surveyed: Survey) -> Text {
 
 // Returns all that the engineer should know before acting on the plan.
 pub fn warnings_of(plan: Plan, surveyed: Survey) -> List<Text> {
-  short_move_warnings(plan, surveyed)
+  repeat_warnings(surveyed) + short_move_warnings(plan, surveyed)
+}
+
+// Returns a warning for each owner with several attachments at one height. They may be real, so
+// they're planned, but an entry that was pasted twice can get a pole replaced.
+fn repeat_warnings(surveyed: Survey) -> List<Text> {
+  var warnings = List<Text>()
+  for pole in surveyed.poles {
+    for at_one_height in pole.attachments.chunks_by(attachment => attachment.height) {
+      if at_one_height.size == 1 { continue }
+      for owner, owned in at_one_height.group_by(attachment => attachment.owner) {
+        if owned.size == 1 { continue }
+        problem = "is listed more than once at {owned[0].height} in"
+        warnings.push("pole {pole.number}: {surveyed.attachers[owner].name} {problem}")
+      }
+    }
+  }
+
+  warnings
 }
 
 // Returns a warning for each move that's still too short to drill.

@@ -1,6 +1,7 @@
 #!/usr/bin/env python3
 # Plans a long route with one very crowded pole, carries out the moves in the saved emails, and checks
 # the poles that result.
+import collections
 import email
 import json
 import os
@@ -26,7 +27,10 @@ def random_pole(number, count, power):
 
 
 def run(*arguments):
-    return subprocess.check_output([os.environ["PROGRAM"], *arguments], text=True)
+    command = [os.environ["PROGRAM"], *arguments]
+    done = subprocess.run(command, capture_output=True, text=True, check=True)
+    assert sorted(done.stderr.splitlines()) == sorted(warnings), done.stderr
+    return done.stdout
 
 
 poles = [random_pole(n, rng.randint(0, 12), rng.randint(270, 450)) for n in range(POLE_COUNT)]
@@ -38,6 +42,16 @@ survey = {
     "poles": poles,
 }
 pathlib.Path("survey.json").write_text(json.dumps(survey))
+
+warnings = [
+    f"make-ready: warning: pole {pole['number']}: {owner} is listed more than once at {height} in"
+    for pole in poles
+    for (owner, height), count in collections.Counter(
+        (each["owner"], each["height"]) for each in pole["attachments"]
+    ).items()
+    if count > 1
+]
+assert warnings
 
 report = run("plan", "survey.json")
 strands = {pole: int(at) for pole, at in re.findall(r"Pole (\w+): new strand at (\d+)", report)}
