@@ -1,8 +1,10 @@
 // These tests run the real main on a simulated machine.
+import file_details
+import io
 import tasks
 import server/scenarios {
-  CommandResult, checkpoint, mail_relay_address, read_file, run_command, set_peer, start_command,
-  write_file,
+  CommandResult, checkpoint, mail_relay_address, main_host, read_file, run_command, set_peer,
+  start_command, write_file,
 }
 
 const example: [u8] = embed "../examples/survey.json"
@@ -1028,5 +1030,34 @@ test "each repeated entry has one warning, before those of short moves" with sce
       pole_json("P-2", 310, [(cable, 240), (cable, 240), (cable, 240)]),
     ])
     expect run_command(command).stderr == repeats + no_room_warning
+  })
+}
+
+data Access { mode: Int, group: Int }
+
+const team_access = Access { mode: 0o2770, group: 50 }
+
+fn make_folder_with(access: Access) {
+  main_host().run_function(() => {
+    io.make_folders("out")
+    file_details.chown("out", none, access.group)
+    file_details.chmod("out", access.mode)
+    io.sync("out")
+  })
+}
+
+fn access_of(path: Path) -> Access? {
+  found = try main_host().run_function(() => file_details.metadata(path, follow: false))
+  Access { mode: found.mode, group: found.group }
+}
+
+test "write keeps a team's folder open to the team" with scenarios {
+  name: Text = each("out", "out/", "./out//")
+  with_example(() => {
+    make_folder_with(team_access)
+    expect run_command("write survey.json {name}").exit_code == 0
+    expect count_saved_emails() == 3
+    expect access_of("out") == team_access
+    expect access_of("out/summary.eml") == Access { mode: 0o644, group: team_access.group }
   })
 }
