@@ -3,8 +3,8 @@ import file_details
 import io
 import tasks
 import server/scenarios {
-  CommandResult, checkpoint, mail_relay_address, main_host, read_file, run_command, set_peer,
-  start_command, write_file,
+  CommandResult, check_all_or_nothing, checkpoint, mail_relay_address, main_host, read_file,
+  run_command, set_peer, start_command, write_file,
 }
 
 const example: [u8] = embed "../examples/survey.json"
@@ -1042,7 +1042,6 @@ fn make_folder_with(access: Access) {
     io.make_folders("out")
     file_details.chown("out", none, access.group)
     file_details.chmod("out", access.mode)
-    io.sync("out")
   })
 }
 
@@ -1059,5 +1058,64 @@ test "write keeps a team's folder open to the team" with scenarios {
     expect count_saved_emails() == 3
     expect access_of("out") == team_access
     expect access_of("out/summary.eml") == Access { mode: 0o644, group: team_access.group }
+  })
+}
+
+type Mode = Int where 0 <= it <= 0o7777
+
+test "a folder keeps its mode and group, or is refused" (
+  drawn: Mode,
+  is_open: Bool,
+  is_root: Bool,
+  is_own_group: Bool,
+) with scenarios {
+  mode = if is_open { drawn | 0o700 } else { drawn }
+  access = Access { mode, group: if is_own_group { 0 } else { 50 } }
+  with_example(() => {
+    make_folder_with(access)
+    if not is_root { give_folder_to_user() }
+    written = run_command("write survey.json out")
+    expect access_of("out") == access
+
+    // The user has to be able to fill the folder, and to give a new one its group.
+    can_keep = mode & 0o700 == 0o700 and (is_root or is_own_group)
+    expect (written.exit_code, count_saved_emails()) == if can_keep { (0, 3) } else { (3, 0) }
+  })
+}
+
+// From now on, commands are run by the folder's owner, who isn't root and is only in group 0.
+fn give_folder_to_user() {
+  main_host().run_function(() => file_details.chown("out", 1000, none))
+  main_host().edit_disk(disk => { disk.user = 1000 })
+}
+
+test "whatever fails, a folder keeps its mode and group, with every email or none" with scenarios {
+  with_example(() => {
+    make_folder_with(team_access)
+    written = simulate(() => run_command("write survey.json out"))
+    expect access_of("out") == team_access
+    saved = count_saved_emails()
+    expect saved == 3 or (saved == 0 and written.exit_code != 0)
+  })
+}
+
+test "a write that's cut short leaves the folder for the next one to fill" with scenarios {
+  with_example(() => {
+    make_folder_with(team_access)
+    check_all_or_nothing("write survey.json out")
+  })
+}
+
+test "of two writes to a team's folder at once, one succeeds and it stays the team's"
+    with scenarios {
+  with_example(() => {
+    make_folder_with(team_access)
+    codes = simulate(only: [], () => {
+      tasks.map_index(2, _ => run_command("write survey.json out").exit_code)
+    })
+
+    expect codes.sorted() == [0, 3]
+    expect count_saved_emails() == 3
+    expect access_of("out") == team_access
   })
 }

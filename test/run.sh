@@ -35,3 +35,15 @@ expect_text err 'no such file or folder'
 
 expect_exit 0 "$PROGRAM" --help
 expect_text out usage
+
+# A team's folder keeps its mode and group, whatever the umask, and its emails get that group. A user
+# other than root can only give it one of their own groups.
+team=$(if [ "$(id -u)" = 0 ]; then echo 50; else id -G | tr ' ' '\n' | tail -n 1; fi)
+mkdir team
+chgrp "$team" team
+chmod 2770 team
+umask 027
+expect_exit 0 "$PROGRAM" write "$example" team/
+stat -c '%n %a %g' team team/summary.eml > out
+expect_text out "team 2770 $team"
+expect_text out "team/summary.eml 640 $team"
