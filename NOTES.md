@@ -21,6 +21,7 @@
     or a `usable_from`, `usable_to`, `lowest_power` or `height` under 60.
 12. Two lines that are level at both ends of a span end up in the same order at both.
 13. `write` and `send` give the same warnings as `plan`, before they save or send anything.
+14. `write` saves all of the emails or none, and a folder that already exists keeps its mode and group.
 
 ## Other rules
 - The strand may go above the highest attachment or below the lowest, as well as between two.
@@ -53,7 +54,10 @@
   is refused.
 - Of several figures under their limits, the error names `spacing`, then `safety_gap`, and then the
   first pole's: its `usable_from`, its `lowest_power`, or else its first such `height` as listed.
-- `write` refuses a folder that's named as `.` or by a link, even if it's empty.
+- `write` refuses a folder that's named as `.` or by a link, even if it's empty. It also refuses one
+  that already exists and has a name of more than 238 bytes.
+- A folder that `write` fills keeps its access list, but not its default one for new files. The
+  emails' own mode follows the umask. A shell that's in the folder has to enter it again to see them.
 - Two attachers may share an email address. Each still gets a notice of its own.
 - An attacher with no moves gets no notice. The new attacher always gets the summary, even if no pole
   needs replacement, and gets a separate notice if attachments of its own have to move.

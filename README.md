@@ -121,6 +121,11 @@ To look them over, save them as .eml files, in a folder that's new or empty:
 
     out/make-ready write examples/survey.json emails
 
+All of the emails are saved, or none. To do that, an empty folder is replaced by a new one with the
+same mode and group. If the mode passes the group on to files, as 2770 does, the emails get it too.
+If the folder isn't yours, or you can't give a folder that mode and group and then fill it, `write`
+exits with 3 and leaves it as it was.
+
 To send them, set `SMTP` to your relay's `HOST:PORT`, and `SMTP_LOGIN` to `user:password@HOST` if it
 needs a login. TLS is required, unless the relay is on this machine and you add `--no-tls`. With
 `SMTP=log`, each email is only printed, which counts as success:
@@ -210,7 +215,8 @@ that's named.
   `shortest_move`, and checks the warnings, and that the notices have the heights that are printed.
 - The rest of an email: its subject, sender, greeting, sentences, headings and alignment, and that no
   two have the same name.
-- Encoding the emails, and saving all or none of them.
+- Encoding the emails, saving all or none of them, and keeping a folder's mode and group. Users other
+  than the one who runs the tests are only simulated.
 - That `send` gets every email to a working relay, and its messages and exit codes, including that it
   prints the `--only` options. A relay on this machine accepts, refuses, defers or hangs up on each
   email, in every combination. Another test interrupts `send` at each step of each email.
