@@ -109,31 +109,8 @@ fn order_on_pole(
     }
 
     spec listed = attachments
-    spec is_one_owner = listed[upper].owner == listed[upper + 1].owner
-    prove if is_one_owner { follows_span(upper, before, listed) } by {
-      own_lines_follow_span(upper, before, listed)
-    }
-
-    if not is_upside_down {
-      prove follows_span(upper, before, listed)
-      continue
-    }
-
-    attachments.swap(upper, upper + 1)
-    prove is_swap(upper, listed, attachments)
-    prove if is_one_owner { attachments == listed }
-    prove if not is_one_owner { follows_span(upper, before, attachments) } by {
-      swap_turns_lines_over(upper, before, listed, attachments)
-    }
-
-    prove every done in 0..upper {
-      if is_level(done, attachments) { follows_span(done, before, attachments) }
-    } by {
-      if is_level(done, attachments) {
-        prove done + 1 < upper and is_level(done, listed)
-        swap_leaves_lines_above(done, upper, before, listed, attachments)
-      }
-    }
+    if is_upside_down { attachments.swap(upper, upper + 1) }
+    proof pair_follows_span(upper, before, listed, attachments, is_upside_down)
   }
 
   attachments
@@ -166,5 +143,6 @@ fn find_partings(poles: [Pole]) -> Map<Pair, Parting> {
 // Returns where the lines of the attachment at `upper` and the next meet the other pole, if both
 // do.
 fn other_ends(upper: Int, here: [Attachment], there: [Attachment]) -> (Size, Size)? {
+  if there.is_empty() { return none }  // This saves counting on a pole with no span.
   (try other_end(upper, here, there), try other_end(upper + 1, here, there))
 }

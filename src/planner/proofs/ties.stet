@@ -1,6 +1,56 @@
 // Proves that swapping two level attachments turns their lines over, and no others.
 part of ties
 
+// The pair at `upper` was swapped if its lines came in the other order, and not if they came in
+// this.
+proof fn pair_follows_span(
+  upper: Int,
+  before: [Attachment],
+  listed: [Attachment],
+  ordered: [Attachment],
+  is_swapped: Bool,
+) {
+  require is_level(upper, listed) and has_same_heights(ordered, listed)
+  require if is_swapped { is_swap(upper, listed, ordered) } else { ordered == listed }
+  require every first in 0..before.size {
+    every second in 0..before.size {
+      if is_line(first, upper, before, listed) and is_line(second, upper + 1, before, listed) {
+        is_swapped == (first > second)
+      }
+    }
+  }
+
+  require every done in 0..upper {
+    if is_level(done, listed) { follows_span(done, before, listed) }
+  }
+
+  claim every done in 0..=upper {
+    if is_level(done, ordered) { follows_span(done, before, ordered) }
+  }
+
+  if not is_swapped {
+    prove follows_span(upper, before, listed)
+    return
+  }
+
+  prove follows_span(upper, before, ordered) by {
+    if listed[upper].owner == listed[upper + 1].owner {
+      own_lines_follow_span(upper, before, ordered)
+    } else {
+      swap_turns_lines_over(upper, before, listed, ordered)
+    }
+  }
+
+  prove every done in 0..upper {
+    if is_level(done, ordered) { follows_span(done, before, ordered) }
+  } by {
+    if is_level(done, ordered) {
+      prove done + 1 < upper and is_level(done, listed)
+      swap_leaves_lines_above(done, upper, before, listed, ordered)
+    }
+  }
+}
+
 // An owner's own lines never swap, since they're paired from the top down.
 proof fn own_lines_follow_span(upper: Int, before: [Attachment], after: [Attachment]) {
   require 0 <= upper < after.size - 1 and after[upper].owner == after[upper + 1].owner
