@@ -166,8 +166,8 @@ that's named.
 - On a replaced pole, there's a place for the strand that crosses no line. It isn't printed or
   emailed, so whoever sets the new pole has to find it.
 - No plan that keeps those rules has fewer moves over the whole survey. If two attachments are at the
-  same height, that's only among the plans that keep [the order they're given](#lines-at-the-same-height).
-  The other order may save moves.
+  same height, that's only among the plans that keep
+  [the order they're given](#lines-at-the-same-height). The other order may save moves.
 - A pole's extra moves are its moves less the fewest that it would need alone. Printing them and
   adding them up are only tested.
 - There's one move for each attachment whose height changes, and no other.

@@ -97,6 +97,26 @@ test "the plan is the one for level lines that are in the ticket's order" (seed:
     == List.filled_by(poles.size, at => plan_pole(poles[at], placed[at], layout.moves_alone[at]))
 }
 
+// Nearly every pole has both lines, so they often part on several branches that disagree.
+test "level lines are in the ticket's order on a route with many branches" (seed: u64) {
+  var rng = random.new(seed)
+  poles = List.filled_by(1 + rng.below(20), at => {
+    first = rng.below(2)
+    top = Attachment { owner: first, height: if rng.below(3) == 0 { 250 } else { 240 } }
+    next = Attachment { owner: if rng.below(20) == 0 { 2 } else { 1 - first }, height: 240 }
+    Pole {
+      number: "{at}",
+      span_from: if at > 0 { rng.below(at) } else { none },
+      usable_from: 216,
+      usable_to: 300,
+      lowest_power: 310,
+      attachments: [top, next],
+    }
+  })
+
+  expect order_level_lines(poles) == in_the_tickets_order(poles)
+}
+
 // Carries out the moves of two level lines that have different owners. It's none on a replaced
 // pole.
 fn ends_on_top(one: LineName, other: LineName, pole: Pole, work: Work) -> Bool? {
