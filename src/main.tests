@@ -947,6 +947,17 @@ test "lines that stay level follow the first listing, and three aren't level" wi
   })
 }
 
+test "two lines aren't level where one of them is level with a third" with scenarios {
+  parted =
+    pole_json("P-2", 340, [("Acme Cable", 250), ("City Signals", 250), ("Valley Telephone", 228)])
+  with_example(() => {
+    write_survey_of([level_pole("P-1", "Valley Telephone", "Acme Cable"), after("P-1", parted)])
+    expect run_command("plan survey.json").stdout.starts_with(
+      "Pole P-1: new strand at 270 in\n  Acme Cable: raise from 240 to 252 in\nPole P-2"
+    )
+  })
+}
+
 fn write_survey_with_no_room() {
   write_survey_with_shortest(4, [usable_from(246, cable_and_phone("P-1", 310, 268, 246))])
 }
