@@ -6,10 +6,9 @@ import server/scenarios {
   CommandResult, check_all_or_nothing, checkpoint, mail_relay_address, main_host, read_file,
   run_command, set_peer, start_command, write_file,
 }
+import ./scenes/surveys { example }
 
-const example: [u8] = embed "../examples/survey.json"
-
-fn with_example(scene: fn()) {
+pub fn with_example(scene: fn()) {
   scenarios.run(main, autostart: false, files: [("survey.json", example)], scene)
 }
 
@@ -123,7 +122,7 @@ test "of two writes to one folder at once, just one succeeds" with scenarios {
   })
 }
 
-fn with_relay(scene: fn()) {
+pub fn with_relay(scene: fn()) {
   settings = ["SMTP={mail_relay_address("smtp")}"]
   scenarios.run(
     main,
@@ -163,7 +162,7 @@ fn write_survey_with_one_address() {
 }
 
 // Returns a letter's greeting, and its lines about the example's poles.
-fn gist(text: Str) -> List<Text> {
+pub fn gist(text: Str) -> List<Text> {
   text.lines()
     .filter(line => line.starts_with("To ") or line.contains("P-1"))
     .map(line => copy line)
@@ -459,171 +458,6 @@ test "a span_from can't forge a line of the error" with scenarios {
       [after(`P-9\nP-8`, two_line_pole("P-1", 242))],
       `pole P-1: span_from "P-9\x0aP-8" isn't an earlier pole`,
     )
-  })
-}
-
-test "a pole gets an extra move to avoid a crossing, and the emails carry it" with scenarios {
-  expected = """
-    Pole P-1: new strand at 234 in
-      Acme Cable: raise from 242 to 246 in
-      1 extra move to avoid a crossing
-    Pole P-2: new strand at 252 in
-    Pole P-3: new strand at 254 in
-    3 poles, 1 move, 0 replacements
-    2 spans, 1 extra move
-
-    """
-  with_example(() => {
-    write_survey_of([
-      two_line_pole("P-1", 242),
-      after("P-1", two_line_pole("P-2", 264)),
-      after("P-2", two_line_pole("P-3", 266)),
-    ])
-    expect run_command("plan survey.json") == CommandResult { stdout: expected }
-    expect run_command("write survey.json emails") == CommandResult {
-      stdout: "notice-1-acme-cable.eml is for plant@acme.example\nsummary.eml is for build@bright.example\n",
-    }
-
-    expect read_file("emails/notice-1-acme-cable.eml").map(text => gist(text))
-      == ["To Acme Cable:", "P-1   raise         242         246"]
-    expect read_file("emails/summary.eml")
-        .map(text => text.lines().filter(line => line.starts_with("P-")).join(", "))
-      == "P-1             234, P-2             252, P-3             254"
-  })
-}
-
-test "the strand keeps its side of each line through a pole that's replaced" with scenarios {
-  expected = """
-    Pole P-1: new strand at 270 in
-    Pole P-2: needs replacement
-    Pole P-3: new strand at 270 in
-      Acme Cable: lower from 261 to 258 in
-      1 extra move to avoid a crossing
-    3 poles, 1 move, 1 replacement
-    2 spans, 1 extra move
-
-    """
-  with_example(() => {
-    write_survey_of([
-      two_line_pole("P-1", 242),
-      after("P-1", pole_json("P-2", 275, [("Acme Cable", 230), ("Valley Telephone", 218)])),
-      after("P-2", two_line_pole("P-3", 261)),
-    ])
-    expect run_command("plan survey.json") == CommandResult { stdout: expected }
-  })
-}
-
-test "a route may branch, and a pole with no span starts another" with scenarios {
-  expected = """
-    Pole P-1: new strand at 270 in
-      Acme Cable: lower from 264 to 258 in
-      1 extra move to avoid a crossing
-    Pole P-2: new strand at 270 in
-    Pole T-1: new strand at 270 in
-    Pole Q-1: new strand at 252 in
-    Pole P-3: new strand at 270 in
-    5 poles, 1 move, 0 replacements
-    3 spans, 1 extra move
-
-    """
-  with_example(() => {
-    write_survey_of([
-      two_line_pole("P-1", 264),
-      after("P-1", two_line_pole("P-2", 242)),
-      after(" p-1 ", two_line_pole("T-1", 240)),
-      two_line_pole("Q-1", 264),
-      after("P-2", pole_json("P-3", 310, [("Valley Telephone", 222)])),
-    ])
-    expect run_command("plan survey.json") == CommandResult { stdout: expected }
-  })
-}
-
-test "an owner's second attachment has no line to a pole where it has just one" with scenarios {
-  expected = """
-    Pole P-1: new strand at 258 in
-    Pole P-2: new strand at 234 in
-      Acme Cable: raise from 244 to 246 in
-      1 extra move to avoid a crossing
-    2 poles, 1 move, 0 replacements
-    1 span, 1 extra move
-
-    """
-  with_example(() => {
-    write_survey_of([
-      pole_json("P-1", 310, [("Acme Cable", 270), ("Acme Cable", 246), ("Valley Telephone", 222)]),
-      after("P-1", two_line_pole("P-2", 244)),
-    ])
-    expect run_command("plan survey.json") == CommandResult { stdout: expected }
-  })
-}
-
-test "the strand stays outside two lines that swap order" with scenarios {
-  expected = """
-    Pole P-1: new strand at 270 in
-      Acme Cable: lower from 264 to 258 in
-      1 extra move to avoid a crossing
-    Pole P-2: new strand at 270 in
-      Valley Telephone: lower from 262 to 258 in
-      1 extra move to avoid a crossing
-    2 poles, 2 moves, 0 replacements
-    1 span, 2 extra moves
-
-    """
-  with_example(() => {
-    write_survey_of([
-      two_line_pole("P-1", 264),
-      after("P-1", pole_json("P-2", 310, [("Valley Telephone", 262), ("Acme Cable", 222)])),
-    ])
-    expect run_command("plan survey.json") == CommandResult { stdout: expected }
-  })
-}
-
-// City Signals is as close above Acme Cable as it may be.
-fn three_line_pole(number: Str, height: Int) -> Text {
-  pole_json(number, 310, [
-    ("City Signals", height + 12),
-    ("Acme Cable", height),
-    ("Valley Telephone", 222),
-  ])
-}
-
-test "two extra moves on one pole are chosen over more along the route" with scenarios {
-  expected = """
-    Pole P-1: new strand at 270 in
-    Pole P-2: new strand at 270 in
-      City Signals: lower from 270 to 258 in
-      Acme Cable: lower from 258 to 246 in
-      2 extra moves to avoid a crossing
-    Pole P-3: new strand at 270 in
-    Pole P-4: new strand at 270 in
-    Pole P-5: new strand at 270 in
-    5 poles, 2 moves, 0 replacements
-    4 spans, 2 extra moves
-
-    """
-  with_example(() => {
-    write_survey_of([
-      three_line_pole("P-1", 246),
-      after("P-1", three_line_pole("P-2", 258)),
-      after("P-2", three_line_pole("P-3", 234)),
-      after("P-3", three_line_pole("P-4", 234)),
-      after("P-4", pole_json("P-5", 310, [])),
-    ])
-    expect run_command("plan survey.json") == CommandResult { stdout: expected }
-  })
-}
-
-test "the spans are counted even if they cost nothing" with scenarios {
-  expected = """
-    Pole P-1: new strand at 270 in
-    Pole P-2: new strand at 270 in
-    2 poles, 0 moves, 0 replacements
-    1 span, 0 extra moves
-
-    """
-  with_example(() => {
-    write_survey_of([two_line_pole("P-1", 242), after("P-1", two_line_pole("P-2", 240))])
-    expect run_command("plan survey.json") == CommandResult { stdout: expected }
   })
 }
 
