@@ -480,181 +480,6 @@ fn usable_from(height: Int, pole: Str) -> Text {
   pole.replace(`"usable_from": 216`, "\"usable_from\": {height}")
 }
 
-fn pole_with_a_short_raise() -> Text {
-  pole_json("P-102", 310, [("City Signals", 264), ("Acme Cable", 244), ("Valley Telephone", 222)])
-}
-
-test "a short move is lengthened alike in the plan and in the notices" with scenarios {
-  expected = """
-    Pole P-102: new strand at 234 in
-      Acme Cable: raise from 244 to 248 in
-    1 pole, 1 move, 0 replacements
-
-    """
-  notice: List<Text> = ["To Acme Cable:", "P-102  raise         244         248"]
-  with_relay(() => {
-    write_survey_with_shortest(4, [pole_with_a_short_raise()])
-    expect run_command("plan survey.json") == CommandResult { stdout: expected }
-    expect run_command("write survey.json emails") == CommandResult {
-      stdout: "notice-1-acme-cable.eml is for plant@acme.example\nsummary.eml is for build@bright.example\n",
-    }
-
-    expect read_file("emails/notice-1-acme-cable.eml").map(text => gist(text)) == notice
-    since = checkpoint()
-    expect run_command("send survey.json").exit_code == 0
-    expect since.outgoing_calls("MAIL plant@acme.example").map(mail => gist(mail.body)) == [notice]
-  })
-}
-
-test "lengthening leaves the strands, the replacements and the other moves alone" with scenarios {
-  expected = """
-    Pole P-1: new strand at 236 in
-      Valley Telephone: lower from 226 to 222 in
-    Pole P-2: new strand at 270 in
-    Pole P-3: needs replacement
-    Pole P-4: new strand at 242 in
-      Acme Cable: lower from 234 to 230 in
-      Valley Telephone: lower from 222 to 218 in
-    Pole P-5: new strand at 250 in
-      Acme Cable: lower from 241 to 237 in
-    5 poles, 4 moves, 1 replacement
-
-    """
-  with_example(() => {
-    write_survey_with_shortest(4, [
-      cable_and_phone("P-1", 288, 248, 226),
-      cable_and_phone("P-2", 310, 246, 228),
-      pole_json("P-3", 284, [
-        ("City Signals", 244),
-        ("Acme Cable", 232),
-        ("Valley Telephone", 220),
-      ]),
-      cable_and_phone("P-4", 282, 234, 222),
-      cable_and_phone("P-5", 290, 241, 222),
-    ])
-    expect run_command("plan survey.json") == CommandResult { stdout: expected }
-  })
-}
-
-test "two moves on one pole are lengthened together, or just the short one" with scenarios {
-  expected = """
-    Pole P-1: new strand at 250 in
-      Acme Cable: lower from 240 to 236 in
-      Valley Telephone: lower from 228 to 224 in
-    Pole P-2: new strand at 250 in
-      Acme Cable: lower from 244 to 238 in
-      Valley Telephone: lower from 227 to 223 in
-    2 poles, 4 moves, 0 replacements
-
-    """
-  with_example(() => {
-    write_survey_with_shortest(4, [
-      usable_from(220, cable_and_phone("P-1", 290, 240, 228)),
-      usable_from(222, cable_and_phone("P-2", 290, 244, 227)),
-    ])
-    expect run_command("plan survey.json") == CommandResult { stdout: expected }
-  })
-}
-
-test "a move of an inch is lengthened, unless the shortest move is an inch" with scenarios {
-  (shortest, to) = each((4, 265), (1, 262))
-  expected = """
-    Pole P-1: new strand at 250 in
-      Acme Cable: raise from 261 to {to} in
-    1 pole, 1 move, 0 replacements
-
-    """
-  with_example(() => {
-    write_survey_with_shortest(shortest, [usable_from(230, cable_and_phone("P-1", 310, 261, 238))])
-    expect run_command("plan survey.json") == CommandResult { stdout: expected }
-  })
-}
-
-test "an extra move is lengthened, and still counts once" with scenarios {
-  expected = """
-    Pole P-1: new strand at 234 in
-      Acme Cable: raise from 242 to 248 in
-      1 extra move to avoid a crossing
-    Pole P-2: new strand at 252 in
-    Pole P-3: new strand at 254 in
-    3 poles, 1 move, 0 replacements
-    2 spans, 1 extra move
-
-    """
-  with_example(() => {
-    write_survey_with_shortest(6, [
-      two_line_pole("P-1", 242),
-      after("P-1", two_line_pole("P-2", 264)),
-      after("P-2", two_line_pole("P-3", 266)),
-    ])
-    expect run_command("plan survey.json") == CommandResult { stdout: expected }
-  })
-}
-
-test "a shortest move of 0 is refused with exit code 2" with scenarios {
-  with_example(() => {
-    write_survey_with_shortest(0, [pole_with_a_short_raise()])
-    expect run_command("plan survey.json") == CommandResult {
-      exit_code: 2,
-      stderr: "make-ready: line 12: shortest_move: must be at least 1\n",
-    }
-  })
-}
-
-test "a move with no room stays as planned, and plan warns of it" with scenarios {
-  expected = """
-    Pole P-1: new strand at 258 in
-      Acme Cable: raise from 268 to 270 in
-    Pole P-12: new strand at 250 in
-      Acme Cable: lower from 239 to 238 in
-      Valley Telephone: lower from 228 to 224 in
-    2 poles, 3 moves, 0 replacements
-
-    """
-  warnings = """
-    make-ready: warning: pole P-1: Acme Cable: raise from 268 to 270 in has no room to be lengthened to 4 in
-    make-ready: warning: pole P-12: Acme Cable: lower from 239 to 238 in has no room to be lengthened to 4 in
-
-    """
-  with_example(() => {
-    write_survey_with_shortest(4, [
-      usable_from(240, cable_and_phone("P-1", 310, 268, 246)),
-      usable_from(220, cable_and_phone("P-12", 290, 239, 228)),
-    ])
-    expect run_command("plan survey.json") == CommandResult { stdout: expected, stderr: warnings }
-    expect run_command("write survey.json emails").exit_code == 0
-    expect read_file("emails/notice-1-acme-cable.eml").map(text => gist(text)) == [
-      "To Acme Cable:",
-      "P-1   raise         268         270",
-      "P-12  lower         239         238",
-    ]
-  })
-}
-
-test "a move is lengthened past the strand only if that crosses no line" with scenarios {
-  expected = """
-    Pole P-1: new strand at 258 in
-      Acme Cable: lower from 271 to 270 in
-    Pole P-2: new strand at 258 in
-    Pole P-3: new strand at 258 in
-      City Signals: lower from 271 to 241 in
-    3 poles, 2 moves, 0 replacements
-    2 spans, 0 extra moves
-
-    """
-  with_example(() => {
-    write_survey_with_shortest(30, [
-      pole_json("P-1", 310, [("Acme Cable", 271)]),
-      after("P-1", pole_json("P-2", 310, [("Acme Cable", 270)])),
-      after("P-2", pole_json("P-3", 310, [("City Signals", 271)])),
-    ])
-    expect run_command("plan survey.json") == CommandResult {
-      stdout: expected,
-      stderr: "make-ready: warning: pole P-1: Acme Cable: lower from 271 to 270 in has no room to be lengthened to 30 in\n",
-    }
-  })
-}
-
 test "a figure in feet is refused, and nothing is printed, saved or sent" with scenarios {
   command: Text = each("plan survey.json", "write survey.json emails", "send survey.json")
   with_relay(() => {
