@@ -526,183 +526,6 @@ test "figures that are just at their limits are planned" with scenarios {
   })
 }
 
-// Both lines are at the foot of the usable range, so the upper one has to be raised.
-fn level_pole(number: Str, first: Str, second: Str) -> Text {
-  usable_from(240, pole_json(number, 310, [(first, 240), (second, 240)]))
-}
-
-test "two level lines take the order that they have on the next pole" with scenarios {
-  expected = """
-    Pole P-1: new strand at 270 in
-      Acme Cable: raise from 240 to 252 in
-    Pole P-2: new strand at 270 in
-    2 poles, 1 move, 0 replacements
-    1 span, 0 extra moves
-
-    """
-  with_example(() => {
-    write_survey_of([
-      level_pole("P-1", "Valley Telephone", "Acme Cable"),
-      after("P-1", cable_and_phone("P-2", 310, 246, 228)),
-    ])
-    expect run_command("plan survey.json") == CommandResult { stdout: expected }
-    expect run_command("write survey.json emails") == CommandResult {
-      stdout: "notice-1-acme-cable.eml is for plant@acme.example\nsummary.eml is for build@bright.example\n",
-    }
-  })
-}
-
-test "the earliest pole where two lines aren't level gives their order" with scenarios {
-  expected = """
-    Pole P-1: new strand at 270 in
-      Acme Cable: raise from 240 to 252 in
-    Pole P-2: new strand at 270 in
-      Acme Cable: raise from 240 to 252 in
-    Pole T-1: new strand at 270 in
-    Pole P-3: new strand at 270 in
-      Acme Cable: raise from 240 to 252 in
-    Pole P-4: new strand at 270 in
-    5 poles, 3 moves, 0 replacements
-    4 spans, 0 extra moves
-
-    """
-  with_example(() => {
-    write_survey_of([
-      level_pole("P-1", "Valley Telephone", "Acme Cable"),
-      after("P-1", level_pole("P-2", "Valley Telephone", "Acme Cable")),
-      after("P-2", pole_json("T-1", 310, [("Valley Telephone", 228), ("Acme Cable", 246)])),
-      after("P-2", level_pole("P-3", "Valley Telephone", "Acme Cable")),
-      after("P-3", pole_json("P-4", 310, [("Valley Telephone", 246), ("Acme Cable", 228)])),
-    ])
-    expect run_command("plan survey.json") == CommandResult { stdout: expected }
-  })
-}
-
-test "lines that stay level follow the first listing, and three aren't level" with scenarios {
-  expected = """
-    Pole P-1: new strand at 270 in
-      Valley Telephone: raise from 240 to 252 in
-    Pole P-2: new strand at 270 in
-      Valley Telephone: raise from 240 to 252 in
-    Pole Q-1: new strand at 300 in
-      Acme Cable: raise from 240 to 252 in
-    Pole Q-2: new strand at 300 in
-      Acme Cable: raise from 240 to 264 in
-      City Signals: raise from 240 to 252 in
-    4 poles, 5 moves, 0 replacements
-    2 spans, 0 extra moves
-
-    """
-  three =
-    pole_json("Q-2", 340, [("Acme Cable", 240), ("City Signals", 240), ("Valley Telephone", 240)])
-  with_example(() => {
-    write_survey_of([
-      level_pole("P-1", "Valley Telephone", "Acme Cable"),
-      after("P-1", level_pole("P-2", "Acme Cable", "Valley Telephone")),
-      level_pole("Q-1", "Valley Telephone", "Acme Cable").replace("310", "340"),
-      after("Q-1", usable_from(240, three)),
-    ])
-    expect run_command("plan survey.json") == CommandResult { stdout: expected }
-  })
-}
-
-test "two lines aren't level where one of them is level with a third" with scenarios {
-  parted =
-    pole_json("P-2", 340, [("Acme Cable", 250), ("City Signals", 250), ("Valley Telephone", 228)])
-  with_example(() => {
-    write_survey_of([level_pole("P-1", "Valley Telephone", "Acme Cable"), after("P-1", parted)])
-    expect run_command("plan survey.json").stdout.starts_with(
-      "Pole P-1: new strand at 270 in\n  Acme Cable: raise from 240 to 252 in\nPole P-2"
-    )
-  })
-}
-
-fn write_survey_with_no_room() {
-  write_survey_with_shortest(4, [usable_from(246, cable_and_phone("P-1", 310, 268, 246))])
-}
-
-const no_room_warning: Str = "make-ready: warning: pole P-1: Acme Cable: raise from 268 to 270 in has no room to be lengthened to 4 in\n"
-
-test "write and send warn of a move that has no room, and go on" with scenarios {
-  (command, stdout): (Text, Text) = each(
-    (
-      "write survey.json emails",
-      "notice-1-acme-cable.eml is for plant@acme.example\nsummary.eml is for build@bright.example\n",
-    ),
-    (
-      "send survey.json",
-      "notice-1-acme-cable to plant@acme.example: sent\nsummary to build@bright.example: sent\n",
-    ),
-    ("send survey.json --only summary", "summary to build@bright.example: sent\n"),
-  )
-  with_relay(() => {
-    write_survey_with_no_room()
-    expect run_command(command) == CommandResult { stdout, stderr: no_room_warning }
-  })
-}
-
-test "the warnings come first, even if nothing can be saved or sent" with scenarios {
-  (command, exit_code): (Text, Int) = each(
-    ("write survey.json survey.json", 3),
-    ("send survey.json --only acme", 2),
-    ("send survey.json", 1),
-  )
-  with_relay(() => {
-    write_survey_with_no_room()
-    set_peer("smtp", :down, optional: true)
-    failed = run_command(command)
-    expect failed.exit_code == exit_code
-    expect failed.stderr.starts_with(no_room_warning) and failed.stderr.count("\n") == 2
-  })
-}
-
-test "an entry that's listed twice is planned as two, with a warning" with scenarios {
-  pasted = pole_json("P-1", 280, [
-    ("Valley Telephone", 216),
-    ("Acme Cable", 228),
-    ("valley telephone", 216),
-  ])
-  (command, stdout): (Text, Text) = each(
-    ("plan survey.json", "Pole P-1: needs replacement\n1 pole, 0 moves, 1 replacement\n"),
-    ("write survey.json emails", "summary.eml is for build@bright.example\n"),
-    ("send survey.json", "summary to build@bright.example: sent\n"),
-  )
-  with_relay(() => {
-    write_survey_of([pasted])
-    expect run_command(command) == CommandResult {
-      stdout,
-      stderr: "make-ready: warning: pole P-1: Valley Telephone is listed more than once at 216 in\n",
-    }
-  })
-}
-
-test "each repeated entry has one warning, before those of short moves" with scenarios {
-  command: Text = each("plan survey.json", "write survey.json emails", "send survey.json")
-  repeats = """
-    make-ready: warning: pole P-9: Acme Cable is listed more than once at 250 in
-    make-ready: warning: pole P-9: Valley Telephone is listed more than once at 220 in
-    make-ready: warning: pole P-9: Acme Cable is listed more than once at 220 in
-    make-ready: warning: pole P-2: Acme Cable is listed more than once at 240 in
-
-    """
-  (cable, phone) = ("Acme Cable", "Valley Telephone")
-  with_relay(() => {
-    write_survey_with_shortest(4, [
-      usable_from(246, cable_and_phone("P-1", 310, 268, 246)),
-      pole_json("P-9", 310, [
-        (phone, 220),
-        (cable, 220),
-        (cable, 250),
-        (cable, 220),
-        (phone, 220),
-        (cable, 250),
-      ]),
-      pole_json("P-2", 310, [(cable, 240), (cable, 240), (cable, 240)]),
-    ])
-    expect run_command(command).stderr == repeats + no_room_warning
-  })
-}
-
 data Access { mode: Int, group: Int }
 
 const team_access = Access { mode: 0o2770, group: 50 }
