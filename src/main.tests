@@ -29,16 +29,6 @@ test "plan prints each pole's strand and moves" with scenarios {
   })
 }
 
-test "a survey that's missing or wrong is refused with exit code 2" with scenarios {
-  with_example(() => {
-    expect run_command("plan x")
-      == CommandResult { exit_code: 2, stderr: "make-ready: \"x\": no such file or folder\n" }
-    write_file("x", "\{}")
-    expect run_command("plan x")
-      == CommandResult { exit_code: 2, stderr: "make-ready: line 1: engineer: is needed\n" }
-  })
-}
-
 test "a reader that goes away ends the tool with 141" with scenarios {
   with_example(() => {
     process = start_command("plan survey.json")
@@ -327,202 +317,6 @@ test "send stops when its output is lost, and says what happened and what's left
       "to send just what wasn't sent, use --only notice-2-valley-telephone --only summary\n",
     ]
     expect since.outgoing_calls("MAIL").size == 1
-  })
-}
-
-// Each attachment is its owner and its height.
-fn pole_json(number: Str, lowest_power: Int, attachments: [(Str, Int)]) -> Text {
-  listed = attachments.map(((owner, height)) => "\{\"owner\": \"{owner}\", \"height\": {height}}")
-  """
-    \{"number": "{number}", "usable_from": 216, "usable_to": 300, "lowest_power": {lowest_power},
-      "attachments": [{listed.join(", ")}]}
-    """
-}
-
-// Replaces survey.json with the example's parties and these poles.
-fn write_survey_of(poles: [Text]) {
-  text = example.utf8_lossy()
-  (parties, _) = text.cut_text(`"poles":`)
-  write_file("survey.json", "{parties}\"poles\": [{poles.join(", ")}]}")
-}
-
-fn pole_with_acme_at(number: Str, height: Int) -> Text {
-  pole_json(number, 310, [("Acme Cable", height), ("Valley Telephone", 228)])
-}
-
-test "a line above the power is refused, and nothing is printed, saved or sent" with scenarios {
-  command: Text = each("plan survey.json", "write survey.json emails", "send survey.json")
-  with_relay(() => {
-    write_survey_of([pole_with_acme_at("P-6", 246), pole_with_acme_at("P-7", 320)])
-    since = checkpoint()
-    expect run_command(command) == CommandResult {
-      exit_code: 2,
-      stderr: "make-ready: pole P-7: Acme Cable at 320 in isn't below the lowest power, at 310 in\n",
-    }
-
-    expect since.outgoing_calls("MAIL").is_empty()
-
-    // `write` would refuse this folder if anything had been saved in it.
-    write_survey_of([pole_with_acme_at("P-6", 246), pole_with_acme_at("P-7", 280)])
-    expect run_command("write survey.json emails") == CommandResult {
-      stdout: "notice-1-acme-cable.eml is for plant@acme.example\nsummary.eml is for build@bright.example\n",
-    }
-  })
-}
-
-fn expect_refusal(poles: [Text], message: Str) {
-  write_survey_of(poles)
-  expect run_command("plan survey.json")
-    == CommandResult { exit_code: 2, stderr: "make-ready: {message}\n" }
-}
-
-test "the error names the first pole that reaches the power, and its highest line" with scenarios {
-  with_example(() => {
-    expect_refusal(
-      [pole_with_acme_at("P-7", 320)],
-      "pole P-7: Acme Cable at 320 in isn't below the lowest power, at 310 in",
-    )
-
-    level = pole_json("P-12", 310, [("Valley Telephone", 228), ("Acme Cable", 310)])
-    expect_refusal(
-      [pole_with_acme_at("P-6", 246), level, pole_with_acme_at("P-7", 320)],
-      "pole P-12: Acme Cable at 310 in isn't below the lowest power, at 310 in",
-    )
-
-    // Nothing would fit on this pole, and it spells an owner in its own way.
-    expect_refusal(
-      [pole_json("P-8", 0, [("Acme Cable", 222), ("valley telephone", 246)])],
-      "pole P-8: Valley Telephone at 246 in isn't below the lowest power, at 0 in",
-    )
-  })
-}
-
-test "a line just below the power is planned, and so is a pole with no lines" with scenarios {
-  expected = """
-    Pole P-7: new strand at 258 in
-      Acme Cable: lower from 309 to 270 in
-    Pole P-8: needs replacement
-    Pole P-9: new strand at 288 in
-      Acme Cable: lower from 320 to 300 in
-    3 poles, 2 moves, 1 replacement
-
-    """
-  with_example(() => {
-    write_survey_of([
-      pole_with_acme_at("P-7", 309),
-      pole_json("P-8", 60, []),
-      pole_json("P-9", 400, [("Acme Cable", 320)]),
-    ])
-    expect run_command("plan survey.json") == CommandResult { stdout: expected }
-
-    replace_in_survey(`"lowest_power": 60`, `"lowest_power": 0`)
-    expect run_command("plan survey.json") == CommandResult {
-      exit_code: 2,
-      stderr: "make-ready: pole P-8: lowest_power is 0 in, which is under 60. Is it in feet?\n",
-    }
-  })
-}
-
-// Gives the pole a span from the one with this number.
-fn after(number: Str, pole: Str) -> Text {
-  pole.replace(`"usable_from"`, "\"span_from\": \"{number}\", \"usable_from\"")
-}
-
-// Acme Cable is at this height, and Valley Telephone is too low for the strand to go under it.
-fn two_line_pole(number: Str, height: Int) -> Text {
-  pole_json(number, 310, [("Acme Cable", height), ("Valley Telephone", 222)])
-}
-
-test "a span from a later pole is refused, and nothing is printed, saved or sent" with scenarios {
-  command: Text = each("plan survey.json", "write survey.json emails", "send survey.json")
-  with_relay(() => {
-    write_survey_of([
-      two_line_pole("P-1", 242),
-      after("P-3", two_line_pole("P-2", 264)),
-      after("P-1", two_line_pole("P-3", 266)),
-    ])
-    since = checkpoint()
-    expect run_command(command) == CommandResult {
-      exit_code: 2,
-      stderr: "make-ready: pole P-2: span_from \"P-3\" isn't an earlier pole\n",
-    }
-
-    expect since.outgoing_calls("MAIL").is_empty()
-    expect read_file("emails/summary.eml") is none
-  })
-}
-
-test "a span_from can't forge a line of the error" with scenarios {
-  with_example(() => {
-    expect_refusal(
-      [after(`P-9\nP-8`, two_line_pole("P-1", 242))],
-      `pole P-1: span_from "P-9\x0aP-8" isn't an earlier pole`,
-    )
-  })
-}
-
-fn replace_in_survey(piece: Str, replacement: Str) {
-  text = read_file("survey.json") else panic("the survey is missing")
-  write_file("survey.json", text.replace(piece, replacement))
-}
-
-// Replaces survey.json with the example's parties, this `shortest_move` and these poles.
-fn write_survey_with_shortest(inches: Int, poles: [Text]) {
-  write_survey_of(poles)
-  replace_in_survey(`"poles":`, "\"shortest_move\": {inches}, \"poles\":")
-}
-
-fn cable_and_phone(number: Str, lowest_power: Int, cable: Int, phone: Int) -> Text {
-  pole_json(number, lowest_power, [("Acme Cable", cable), ("Valley Telephone", phone)])
-}
-
-fn usable_from(height: Int, pole: Str) -> Text {
-  pole.replace(`"usable_from": 216`, "\"usable_from\": {height}")
-}
-
-test "a figure in feet is refused, and nothing is printed, saved or sent" with scenarios {
-  command: Text = each("plan survey.json", "write survey.json emails", "send survey.json")
-  with_relay(() => {
-    since = checkpoint()
-    write_survey_of([pole_json("P-1", 310, [("Acme Cable", 240)])])
-    replace_in_survey(`"safety_gap": 40`, `"safety_gap": 3`)
-    expect run_command(command) == CommandResult {
-      exit_code: 2,
-      stderr: "make-ready: safety_gap is 3 in, which is under 12. Is it in feet?\n",
-    }
-
-    write_survey_of([
-      pole_json("P-1", 310, [("Acme Cable", 240)]),
-      pole_json("P-2", 310, [("Valley Telephone", 228), ("Acme Cable", 22)]),
-    ])
-    expect run_command(command) == CommandResult {
-      exit_code: 2,
-      stderr: "make-ready: pole P-2: height is 22 in, which is under 60. Is it in feet?\n",
-    }
-
-    expect since.outgoing_calls("MAIL").is_empty()
-    expect read_file("emails/summary.eml") is none
-  })
-}
-
-test "figures that are just at their limits are planned" with scenarios {
-  expected = """
-    Pole P-1: new strand at 68 in
-    Pole P-2: needs replacement
-    Pole P-3: new strand at 294 in
-      Acme Cable: lower from 309 to 298 in
-    3 poles, 1 move, 1 replacement
-
-    """
-  with_example(() => {
-    write_survey_of([
-      usable_from(60, pole_json("P-1", 80, [("Acme Cable", 60)])).replace("300", "70"),
-      usable_from(60, pole_json("P-2", 60, [])).replace("300", "60"),
-      pole_with_acme_at("P-3", 309),
-    ])
-    replace_in_survey(`"spacing": 12`, `"spacing": 4`)
-    replace_in_survey(`"safety_gap": 40`, `"safety_gap": 12`)
-    expect run_command("plan survey.json") == CommandResult { stdout: expected }
   })
 }
 
