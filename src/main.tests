@@ -1,7 +1,4 @@
 // These tests run the real main on a simulated machine.
-import file_details
-import io
-import tasks
 import server/scenarios {
   CommandResult, check_all_or_nothing, checkpoint, mail_relay_address, main_host, read_file,
   run_command, set_peer, start_command, write_file,
@@ -37,7 +34,7 @@ test "a reader that goes away ends the tool with 141" with scenarios {
   })
 }
 
-const example_summary: Str = """
+pub const example_summary: Str = """
   To Bright Fiber:
 
   No arrangement fits your new strand on these poles, so they need replacement:
@@ -54,63 +51,6 @@ const example_summary: Str = """
   Dana Reyes
 
   """
-
-test "write saves an email for each attacher with moves, and the summary" with scenarios {
-  expected = """
-    notice-1-acme-cable.eml is for plant@acme.example
-    notice-2-valley-telephone.eml is for poles@valleytel.example
-    summary.eml is for build@bright.example
-
-    """
-  with_example(() => {
-    expect run_command("write survey.json out") == CommandResult { stdout: expected }
-    notice = read_file("out/notice-1-acme-cable.eml") else panic("the notice is missing")
-    expect notice.contains("From: Dana Reyes <dana@poles.example>\r\n")
-    expect notice.contains("To: Acme Cable <plant@acme.example>\r\n")
-    expect notice.lines().filter(line => line.contains("P-1"))
-      == ["P-102  raise         244         246", "P-104  lower         234         230"]
-    summary = read_file("out/summary.eml") else panic("the summary is missing")
-    expect summary.contains("Subject: Make-ready summary: 1 of 4 poles to replace\r\n")
-    expect summary.replace("\r\n", "\n").ends_with("\n\n{example_summary}")
-  })
-}
-
-test "write leaves a folder that has anything in it alone" with scenarios {
-  with_example(() => {
-    expect run_command("write survey.json out").exit_code == 0
-    before = read_file("out/summary.eml")
-    expect run_command("write survey.json out") == CommandResult {
-      exit_code: 3,
-      stderr: "make-ready: can't make the folder out: it already exists\n",
-    }
-
-    expect read_file("out/summary.eml") == before
-  })
-}
-
-fn count_saved_emails() -> Int {
-  names = ["notice-1-acme-cable", "notice-2-valley-telephone", "summary"]
-  names.count(name => read_file("out/{name}.eml") is some(text) and text.ends_with("Reyes\r\n"))
-}
-
-test "whatever fails, write saves every email or none" with scenarios {
-  with_example(() => {
-    written = simulate(() => run_command("write survey.json out"))
-    saved = count_saved_emails()
-    expect saved == 3 or (saved == 0 and written.exit_code != 0)
-  })
-}
-
-test "of two writes to one folder at once, just one succeeds" with scenarios {
-  with_example(() => {
-    codes = simulate(only: [], () => {
-      tasks.map_index(2, _ => run_command("write survey.json out").exit_code)
-    })
-
-    expect codes.sorted() == [0, 3]
-    expect count_saved_emails() == 3
-  })
-}
 
 pub fn with_relay(scene: fn()) {
   settings = ["SMTP={mail_relay_address("smtp")}"]
@@ -317,123 +257,5 @@ test "send stops when its output is lost, and says what happened and what's left
       "to send just what wasn't sent, use --only notice-2-valley-telephone --only summary\n",
     ]
     expect since.outgoing_calls("MAIL").size == 1
-  })
-}
-
-data Access { mode: Int, group: Int }
-
-const team_access = Access { mode: 0o2770, group: 50 }
-
-fn make_folder_with(access: Access) {
-  main_host().run_function(() => {
-    io.make_folders("out")
-    file_details.chown("out", none, access.group)
-    file_details.chmod("out", access.mode)
-  })
-}
-
-// The sync keeps a power cut from undoing the test's own setup.
-fn make_team_folder() {
-  make_folder_with(team_access)
-  main_host().run_function(() => io.sync("out"))
-}
-
-fn names_in(path: Path) -> List<Text> { main_host().run_function(() => io.list_names(path)) }
-
-fn access_of(path: Path) -> Access? {
-  found = try main_host().run_function(() => file_details.metadata(path, follow: false))
-  Access { mode: found.mode, group: found.group }
-}
-
-test "write keeps a team's folder open to the team" with scenarios {
-  name: Text = each("out", "out/", "./out//")
-  with_example(() => {
-    make_team_folder()
-    expect run_command("write survey.json {name}").exit_code == 0
-    expect count_saved_emails() == 3
-    expect names_in("out").size == 3
-    expect access_of("out") == team_access
-    expect access_of("out/summary.eml") == Access { mode: 0o644, group: team_access.group }
-  })
-}
-
-type Mode = Int where 0 <= it <= 0o7777
-
-test "a folder keeps its mode and group, or is refused" (
-  drawn: Mode,
-  is_open: Bool,
-  is_root: Bool,
-  is_own_group: Bool,
-) with scenarios {
-  mode = if is_open { drawn | 0o700 } else { drawn }
-  access = Access { mode, group: if is_own_group { 0 } else { 50 } }
-  with_example(() => {
-    make_folder_with(access)
-    if not is_root { give_folder_to_user() }
-    before = names_in(".")
-    written = run_command("write survey.json out")
-    expect access_of("out") == access
-
-    // The user has to be able to fill the folder, and to give a new one its group.
-    can_keep = mode & 0o700 == 0o700 and (is_root or is_own_group)
-    expect (written.exit_code, count_saved_emails()) == if can_keep { (0, 3) } else { (3, 0) }
-    expect names_in(".") == before
-  })
-}
-
-// From now on, commands are run by the folder's owner, who isn't root and is only in group 0.
-fn give_folder_to_user() {
-  main_host().run_function(() => file_details.chown("out", 1000, none))
-  main_host().edit_disk(disk => { disk.user = 1000 })
-}
-
-test "write says so if it can't keep a folder's group" with scenarios {
-  with_example(() => {
-    make_team_folder()
-    give_folder_to_user()
-    expect run_command("write survey.json out") == CommandResult {
-      exit_code: 3,
-      stderr: "make-ready: can't make the folder out: its mode and group can't be kept: access is denied\n",
-    }
-  })
-}
-
-test "write fills a folder on a disk whose modes can't be set" with scenarios {
-  with_example(() => {
-    main_host().edit_disk(disk => { disk.fixed_mode = 0o777 })
-    main_host().run_function(() => io.make_folders("out"))
-    expect run_command("write survey.json out").exit_code == 0
-    expect count_saved_emails() == 3
-  })
-}
-
-test "whatever fails, a folder keeps its mode and group, with every email or none" with scenarios {
-  with_example(() => {
-    make_team_folder()
-    written = simulate(() => run_command("write survey.json out"))
-    expect access_of("out") == team_access
-    saved = count_saved_emails()
-    expect saved == 3 or (saved == 0 and written.exit_code != 0)
-  })
-}
-
-test "a write that's cut short leaves the folder for the next one to fill" with scenarios {
-  with_example(() => {
-    make_team_folder()
-    check_all_or_nothing("write survey.json out")
-  })
-}
-
-test "of two writes to a team's folder at once, one succeeds and it stays the team's"
-    with scenarios {
-  with_example(() => {
-    make_team_folder()
-    codes = simulate(only: [], () => {
-      tasks.map_index(2, _ => run_command("write survey.json out").exit_code)
-    })
-
-    expect codes.sorted() == [0, 3]
-    expect count_saved_emails() == 3
-    expect access_of("out") == team_access
   })
 }
