@@ -1,23 +1,6 @@
-import survey { Attachment }
 import ./layout { lay_out }
+import ./poles { pole_with, usual }
 import ./search { every_valid_arrangement, score }
-
-const usual = Clearances { spacing: 12, safety_gap: 40 }
-
-fn attachments_at(heights: [Int]) -> List<Attachment> {
-  heights.map(height => Attachment { owner: 0, height })
-}
-
-// Communications lines may hang from 216 to 270 inches, which is 40 below power.
-fn pole_with(heights: [Int]) -> Pole {
-  Pole {
-    number: "1",
-    usable_from: 216,
-    usable_to: 300,
-    lowest_power: 310,
-    attachments: attachments_at(heights),
-  }
-}
 
 // Returns the arrangement that the pole gets when it's on no span.
 fn arrange_alone(pole: Pole, clearances: Clearances) -> Arrangement? {
@@ -40,7 +23,7 @@ test "the shortest of the single moves is chosen" {
 
 test "one long move is chosen over two short ones" {
   // Lowering the top two by an inch each would make room too.
-  expect arrange_alone(Pole { ..pole_with([259, 247, 230]), usable_from: 222 }, usual)
+  expect arrange_alone(pole_with([259, 247, 230], usable_from: 222), usual)
     == Arrangement { strand: 222, heights: [259, 247, 234] }
 }
 
@@ -56,7 +39,7 @@ test "attachments that already break a rule are moved too" {
 }
 
 test "the usable range limits the strand when it ends below the safety gap" {
-  expect arrange_alone(Pole { ..pole_with([]), usable_to: 250 }, usual)
+  expect arrange_alone(pole_with([], usable_to: 250), usual)
     == Arrangement { strand: 250, heights: [] }
 }
 
@@ -65,19 +48,12 @@ test "a pole is replaced when it's one inch short" {
   expect arrange_alone(Pole { ..full, lowest_power: 304 }, usual)
     == Arrangement { strand: 216, heights: [264, 252, 240, 228] }
   expect arrange_alone(Pole { ..full, lowest_power: 303 }, usual) is none
-  expect arrange_alone(Pole { ..pole_with([]), lowest_power: 0 }, usual) is none
+  expect arrange_alone(pole_with([], lowest_power: 0), usual) is none
 }
 
 test "the largest numbers don't overflow" {
   most = Int.max_value()
-  tall = Pole {
-    ..pole_with([]),
-    usable_from: 0,
-    usable_to: most,
-    lowest_power: most,
-    attachments: attachments_at([most - 1, 0]),
-  }
-
+  tall = pole_with([most - 1, 0], usable_from: 0, usable_to: most, lowest_power: most)
   expect arrange_alone(tall, usual) == Arrangement { strand: most - 52, heights: [most - 40, 0] }
   expect arrange_alone(tall, Clearances { spacing: most, safety_gap: most }) is none
 }
@@ -97,13 +73,13 @@ test "matches a search of every arrangement" (
 ) {
   // The upper limits count down, so that small generated numbers give poles with room on them.
   power = 17 - lowest_power
-  pole = Pole {
+  pole = pole_with(
     // A survey can't have a line at or above the power, so such a line goes just below it.
-    ..pole_with(heights.sorted().reversed().map(height => min(Int(height), power - 1))),
+    heights.sorted().reversed().map(height => min(Int(height), power - 1)),
     usable_from: usable_from - 1,
     usable_to: 14 - usable_to / 2,
     lowest_power: power,
-  }
+  )
 
   clearances = Clearances { spacing, safety_gap }
   valid = every_valid_arrangement(pole, clearances)

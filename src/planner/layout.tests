@@ -1,5 +1,6 @@
 import random
 import survey { Attachment }
+import ./poles { pole_with, usual }
 import ./search { every_valid_arrangement, score }
 
 // A slow model, from the ticket's words. One way to do a pole has its `score`, and says of each
@@ -96,28 +97,14 @@ test "matches a search of every plan" (seed: u64) {
   }
 }
 
-const usual = Clearances { spacing: 12, safety_gap: 40 }
-
-// Each attachment is its owner and its height.
-fn pole_with(span_from: Size?, usable_to: Int, attachments: [(Size, Int)]) -> Pole {
-  Pole {
-    number: "1",
-    span_from,
-    usable_from: 0,
-    usable_to,
-    lowest_power: Int.max_value(),
-    attachments: attachments.map(((owner, height)) => Attachment { owner, height }),
-  }
-}
-
 test "a tie goes to the higher strand, even if that's under more lines" {
   // The first branch keeps the strand between owners 0 and 2. Going under owner 1 costs the crowded
   // pole 13 more inches than going over it, and saves the other two branches 9 and 4.
-  crowded = pole_with(none, 148, [(0, 124), (1, 100), (2, 100), (3, 100), (4, 87)])
+  crowded = pole_with([124, 100, 100, 100, 87], usable_from: 0, usable_to: 148)
   branches: List<Pole> = [
-    pole_with(0, 124, [(0, 124), (2, 0)]),
-    pole_with(0, 13, [(1, 11)]),
-    pole_with(0, 12, [(1, 8)]),
+    pole_with([124, 0], owners: [0, 2], span_from: 0, usable_from: 0, usable_to: 124),
+    pole_with([11], owners: [1], span_from: 0, usable_from: 0, usable_to: 13),
+    pole_with([8], owners: [1], span_from: 0, usable_from: 0, usable_to: 12),
   ]
 
   // The other plan has the strand at 112, over owner 1.
@@ -126,10 +113,9 @@ test "a tie goes to the higher strand, even if that's under more lines" {
 }
 
 test "the inches of a route add up beyond the largest Int" {
-  poles = List.filled_by(3, at => {
-    pole_with(if at > 0 { at - 1 } else { none }, 12, [(0, Int.max_value() - 1)])
-  })
-
+  most = Int.max_value()
+  first = pole_with([most - 1], usable_from: 0, usable_to: 12, lowest_power: most)
+  poles = [first, Pole { ..first, span_from: 0 }, Pole { ..first, span_from: 1 }]
   expect lay_out(poles, usual).placements
     == List.filled(3, Placement.attach(Arrangement { strand: 0, heights: [12] }))
 }

@@ -1,23 +1,8 @@
 import random
 import survey { Attachment }
 import ./layout { lay_out }
+import ./poles { pole_with, usual }
 import ./search { obeys_the_spec }
-
-const usual = Clearances { spacing: 12, safety_gap: 40 }
-
-// Communications lines may hang from 216 to 270 inches, and each has an owner of its own.
-fn pole_with(heights: [Int]) -> Pole {
-  Pole {
-    number: "1",
-    usable_from: 216,
-    usable_to: 300,
-    lowest_power: 310,
-    attachments: List.filled_by(heights.size, owner => Attachment {
-      owner,
-      height: heights[owner],
-    }),
-  }
-}
 
 // Returns the heights on a pole that's on no span, once the moves to `planned` are lengthened.
 fn lengthened(pole: Pole, strand: Int, planned: [Int], shortest: Int = 4) -> List<Int> {
@@ -41,7 +26,7 @@ test "a move takes the room that's left by the one ahead of it" {
 test "a move isn't lengthened into the safety gap, or out of the usable range" {
   expect lengthened(pole_with([266]), 256, [268]) == [270]
   expect lengthened(pole_with([267]), 256, [268]) == [268]
-  expect lengthened(Pole { ..pole_with([266]), usable_to: 269 }, 256, [268]) == [268]
+  expect lengthened(pole_with([266], usable_to: 269), 256, [268]) == [268]
   expect lengthened(pole_with([220]), 230, [218]) == [216]
   expect lengthened(pole_with([219]), 230, [218]) == [218]
 }
@@ -63,7 +48,7 @@ test "where there's room for just one, a lowering is lengthened before a raise" 
 
 test "the largest numbers don't overflow" {
   most = Int.max_value()
-  tall = Pole { ..pole_with([244, 226]), usable_from: 0, usable_to: most, lowest_power: most }
+  tall = pole_with([244, 226], usable_from: 0, usable_to: most, lowest_power: most)
   expect lengthened(tall, 234, [246, 222], shortest: most) == [246, 222]
   expect lengthened(tall, 234, [246, 222], shortest: most - 284) == [most - 40, 222]
 }
