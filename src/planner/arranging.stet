@@ -4,7 +4,7 @@ pub module
 part proofs/arranging
 
 import survey { Clearances, Pole }
-import ./levels { Cost, Fit, closest_fit, count_misses, is_allowed, is_cost_within }
+import ./depths { Cost, Fit, closest_fit, count_misses, is_allowed, is_cost_within }
 
 // `heights` has a height for each of the pole's attachments, in the same order.
 pub data Arrangement { strand: Int, heights: List<Int> }
@@ -84,15 +84,15 @@ internal fn arrange(pole: Pole, slot: Int, clearances: Clearances) -> (Arrangeme
   }
 
   fit = fit_with_strand_at(slot, pole, space)
-  chosen = space.arrangement_at(fit.levels, slot)
-  proof allowed_levels_are_valid(chosen, fit.levels, slot, pole, clearances, space)
-  proof misses_are_moves(chosen, fit.levels, slot, pole, space)
+  chosen = space.arrangement_at(fit.depths, slot)
+  proof allowed_depths_are_valid(chosen, fit.depths, slot, pole, clearances, space)
+  proof misses_are_moves(chosen, fit.depths, slot, pole, space)
   (chosen, fit.cost)
 }
 
 // The part of a pole that communications lines may use. A line's *rank* is the number of lines
-// above it, the new strand included, and its *level* is how far it hangs below the highest place
-// for that rank. Lines are then in order, spaced and in range exactly when their levels never
+// above it, the new strand included, and its *depth* is how far it hangs below the highest place
+// for that rank. Lines are then in order, spaced and in range exactly when their depths never
 // decrease and run from 0 to `slack`.
 data Space { top: Int, slack: Int, clearances: Clearances }
 
@@ -113,17 +113,17 @@ fn Space.highest(self, rank: Int) -> Int {
   @top - rank * @clearances.spacing
 }
 
-fn Space.arrangement_at(self, levels: [Int], slot: Int) -> Arrangement {
-  require 0 <= slot < levels.size
-  proved require is_allowed(levels, @slack) and (levels.size - 1) * @clearances.spacing <= @top
-  claim has_levels(result, levels, slot, self)
+fn Space.arrangement_at(self, depths: [Int], slot: Int) -> Arrangement {
+  require 0 <= slot < depths.size
+  proved require is_allowed(depths, @slack) and (depths.size - 1) * @clearances.spacing <= @top
+  claim has_depths(result, depths, slot, self)
 
-  heights = List.filled_by(levels.size - 1, at => {
+  heights = List.filled_by(depths.size - 1, at => {
     rank = if at < slot { at } else { at + 1 }
-    @highest(rank) - levels[rank]
+    @highest(rank) - depths[rank]
   })
 
-  Arrangement { strand: @highest(slot) - levels[slot], heights }
+  Arrangement { strand: @highest(slot) - depths[slot], heights }
 }
 
 fn fit_with_strand_at(slot: Int, pole: Pole, space: Space) -> Fit {
@@ -132,23 +132,23 @@ fn fit_with_strand_at(slot: Int, pole: Pole, space: Space) -> Fit {
   claim is_cost_within(result.cost, pole.attachments.size + 1)
   claim needs_at_least(result.cost.misses, slot, pole, space.clearances)
 
-  // Each attachment wants the level that leaves it where it is, and the strand wants none.
+  // Each attachment wants the depth that leaves it where it is, and the strand wants none.
   wanted: List<Int?> = List.filled_by(pole.attachments.size + 1, rank => {
     if rank == slot { return none }
     space.highest(rank) - pole.attachments[if rank < slot { rank } else { rank - 1 }].height
   })
 
-  prove wanted == wanted_levels(slot, pole, space)
+  prove wanted == wanted_depths(slot, pole, space)
   fit = closest_fit(wanted, space.slack)
   prove every other: Arrangement {
     if is_valid(other, pole, space.clearances) and slot_of(other) == slot {
       fit.cost.misses <= count_moves(other, pole)
     }
   } by {
-    valid_levels_are_allowed(other, pole, space.clearances)
+    valid_depths_are_allowed(other, pole, space.clearances)
     misses_are_moves(
       other,
-      levels_of(other, space.top, space.clearances.spacing),
+      depths_of(other, space.top, space.clearances.spacing),
       slot,
       pole,
       space,

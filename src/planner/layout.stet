@@ -5,7 +5,7 @@ part proofs/layout
 
 import survey { Clearances, Pole }
 import ./arranging { Arrangement, arrange, count_moves, is_valid, keeps_order, slot_of }
-import ./levels { Cost, is_cost_within }
+import ./depths { Cost, is_cost_within }
 import ./slots {
   Choice, Span, are_within, best_slot, choose_slots, is_open, is_route, moves_for, moves_on,
   route_moves,

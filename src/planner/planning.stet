@@ -7,8 +7,8 @@ import ./layout {
   Layout, Placement, is_sound, keeps_sides, lay_out, total_moves, uncrossed_keeps_sides,
 }
 import ./lengthening { lengthen_moves }
+import ./level_lines { is_level_pair, is_reordering, order_level_lines }
 import ./spans { is_line }
-import ./ties { is_level_pair, is_reordering, order_level_lines }
 
 // `pole` is the pole's number, and `owner` is a position in the survey's `attachers`.
 pub data Move { pole: Label, owner: Size, from: Int, to: Int }

@@ -2,7 +2,7 @@
 // from an earlier pole, so a route is a tree, and one pass back and one forward solve it exactly.
 part proofs/slots
 
-import ./levels { Cost, is_cost_within }
+import ./depths { Cost, is_cost_within }
 import ./spans { Line, clear_slots, is_clear }
 
 // `from` is the position of the pole that the strand comes from.

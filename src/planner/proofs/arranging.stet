@@ -1,4 +1,4 @@
-// Why valid arrangements and allowed sequences of levels are the same thing, with a miss for each
+// Why valid arrangements and allowed sequences of depths are the same thing, with a miss for each
 // move.
 part of arranging
 
@@ -17,7 +17,7 @@ spec fn is_space_of(space: Space, pole: Pole, clearances: Clearances) -> Bool {
     and space.slack >= 0
 }
 
-spec fn level_at(rank: Int, height: Int, top: Int, spacing: Int) -> Int {
+spec fn depth_at(rank: Int, height: Int, top: Int, spacing: Int) -> Int {
   top - rank * spacing - height
 }
 
@@ -26,34 +26,34 @@ spec fn height_at(rank: Int, arrangement: Arrangement, slot: Int) -> Int {
   arrangement.heights.get(if rank < slot { rank } else { rank - 1 }) else 0
 }
 
-spec fn has_levels(arrangement: Arrangement, levels: [Int], slot: Int, space: Space) -> Bool {
-  levels.size == arrangement.heights.size + 1
-    and 0 <= slot < levels.size
-    and every rank in 0..levels.size {
-      levels[rank]
-        == level_at(rank, height_at(rank, arrangement, slot), space.top, space.clearances.spacing)
+spec fn has_depths(arrangement: Arrangement, depths: [Int], slot: Int, space: Space) -> Bool {
+  depths.size == arrangement.heights.size + 1
+    and 0 <= slot < depths.size
+    and every rank in 0..depths.size {
+      depths[rank]
+        == depth_at(rank, height_at(rank, arrangement, slot), space.top, space.clearances.spacing)
     }
 }
 
-spec fn levels_of(arrangement: Arrangement, top: Int, spacing: Int) -> [Int] {
+spec fn depths_of(arrangement: Arrangement, top: Int, spacing: Int) -> [Int] {
   range_list(0, arrangement.heights.size + 1)
-    .map(rank => level_at(rank, height_at(rank, arrangement, slot_of(arrangement)), top, spacing))
+    .map(rank => depth_at(rank, height_at(rank, arrangement, slot_of(arrangement)), top, spacing))
 }
 
 spec fn wanted_at(rank: Int, slot: Int, pole: Pole, space: Space) -> Int? {
   if rank == slot { return none }
   attachment = try pole.attachments.get(if rank < slot { rank } else { rank - 1 })
-  level_at(rank, attachment.height, space.top, space.clearances.spacing)
+  depth_at(rank, attachment.height, space.top, space.clearances.spacing)
 }
 
-spec fn wanted_levels(slot: Int, pole: Pole, space: Space) -> [Int?] {
+spec fn wanted_depths(slot: Int, pole: Pole, space: Space) -> [Int?] {
   range_list(0, pole.attachments.size + 1).map(rank => wanted_at(rank, slot, pole, space))
 }
 
 spec fn is_fit_for(fit: Fit, slot: Int, pole: Pole, space: Space) -> Bool {
-  fit.levels.size == pole.attachments.size + 1
-    and is_allowed(fit.levels, space.slack)
-    and fit.cost.misses == count_misses(wanted_levels(slot, pole, space), fit.levels)
+  fit.depths.size == pole.attachments.size + 1
+    and is_allowed(fit.depths, space.slack)
+    and fit.cost.misses == count_misses(wanted_depths(slot, pole, space), fit.depths)
 }
 
 // Every valid arrangement with the strand in this slot has at least this many moves.
@@ -65,24 +65,24 @@ spec fn needs_at_least(moves: Int, slot: Int, pole: Pole, clearances: Clearances
   }
 }
 
-proof fn allowed_levels_are_valid(
+proof fn allowed_depths_are_valid(
   arrangement: Arrangement,
-  levels: [Int],
+  depths: [Int],
   slot: Int,
   pole: Pole,
   clearances: Clearances,
   space: Space,
 ) {
-  require is_space_of(space, pole, clearances), levels.size == pole.attachments.size + 1
-  require has_levels(arrangement, levels, slot, space), is_allowed(levels, space.slack)
+  require is_space_of(space, pole, clearances), depths.size == pole.attachments.size + 1
+  require has_depths(arrangement, depths, slot, space), is_allowed(depths, space.slack)
   claim is_valid(arrangement, pole, clearances)
 
-  prove every rank in 0..levels.size {
+  prove every rank in 0..depths.size {
     is_safe_height(height_at(rank, arrangement, slot), pole, clearances)
   }
 
-  prove every upper in 0..levels.size {
-    every lower in upper + 1..levels.size {
+  prove every upper in 0..depths.size {
+    every lower in upper + 1..depths.size {
       height_at(upper, arrangement, slot) - height_at(lower, arrangement, slot)
         >= clearances.spacing
     }
@@ -94,69 +94,69 @@ proof fn allowed_levels_are_valid(
   }
 }
 
-proof fn valid_levels_are_allowed(arrangement: Arrangement, pole: Pole, clearances: Clearances) {
+proof fn valid_depths_are_allowed(arrangement: Arrangement, pole: Pole, clearances: Clearances) {
   require is_valid(arrangement, pole, clearances)
   claim is_allowed(
-    levels_of(arrangement, top_of(pole, clearances), clearances.spacing),
+    depths_of(arrangement, top_of(pole, clearances), clearances.spacing),
     slack_on(pole, clearances),
   )
 
-  levels = levels_of(arrangement, top_of(pole, clearances), clearances.spacing)
+  depths = depths_of(arrangement, top_of(pole, clearances), clearances.spacing)
   slot = slot_of(arrangement)
-  prove every rank in 1..levels.size {
+  prove every rank in 1..depths.size {
     height_at(rank - 1, arrangement, slot) - height_at(rank, arrangement, slot)
       >= clearances.spacing
   }
 
-  prove every rank in 1..levels.size { levels[rank - 1] <= levels[rank] }
-  prove every i in 0..levels.size {
-    every j in i..levels.size { levels[i] <= levels[j] }
+  prove every rank in 1..depths.size { depths[rank - 1] <= depths[rank] }
+  prove every i in 0..depths.size {
+    every j in i..depths.size { depths[i] <= depths[j] }
   }
 
-  prove levels[0] >= 0
-  prove levels[levels.size - 1] <= slack_on(pole, clearances)
+  prove depths[0] >= 0
+  prove depths[depths.size - 1] <= slack_on(pole, clearances)
 }
 
 proof fn valid_needs_room(arrangement: Arrangement, pole: Pole, clearances: Clearances) {
   claim if is_valid(arrangement, pole, clearances) { slack_on(pole, clearances) >= 0 }
 
   if is_valid(arrangement, pole, clearances) {
-    valid_levels_are_allowed(arrangement, pole, clearances)
-    prove levels_of(arrangement, top_of(pole, clearances), clearances.spacing)[0] >= 0
+    valid_depths_are_allowed(arrangement, pole, clearances)
+    prove depths_of(arrangement, top_of(pole, clearances), clearances.spacing)[0] >= 0
   }
 }
 
 proof fn misses_are_moves(
   arrangement: Arrangement,
-  levels: [Int],
+  depths: [Int],
   slot: Int,
   pole: Pole,
   space: Space,
 ) {
-  require has_levels(arrangement, levels, slot, space), levels.size == pole.attachments.size + 1
-  claim count_misses(wanted_levels(slot, pole, space), levels) == count_moves(arrangement, pole)
+  require has_depths(arrangement, depths, slot, space), depths.size == pole.attachments.size + 1
+  claim count_misses(wanted_depths(slot, pole, space), depths) == count_moves(arrangement, pole)
 
-  first_misses_are_moves(arrangement, levels, slot, pole, space, levels.size)
+  first_misses_are_moves(arrangement, depths, slot, pole, space, depths.size)
 }
 
 // The same, for the first `count` ranks.
 proof fn first_misses_are_moves(
   arrangement: Arrangement,
-  levels: [Int],
+  depths: [Int],
   slot: Int,
   pole: Pole,
   space: Space,
   count: Int,
 ) {
-  require has_levels(arrangement, levels, slot, space), levels.size == pole.attachments.size + 1
-  require 0 <= count <= levels.size
+  require has_depths(arrangement, depths, slot, space), depths.size == pole.attachments.size + 1
+  require 0 <= count <= depths.size
   decreases count
-  claim count_misses(wanted_levels(slot, pole, space), levels[..count])
+  claim count_misses(wanted_depths(slot, pole, space), depths[..count])
     == range_list(0, if count <= slot { count } else { count - 1 })
       .count(at => is_moved(at, arrangement, pole))
 
   if count > 0 {
-    first_misses_are_moves(arrangement, levels, slot, pole, space, count - 1)
-    prove levels[..count][..count - 1] == levels[..count - 1]
+    first_misses_are_moves(arrangement, depths, slot, pole, space, count - 1)
+    prove depths[..count][..count - 1] == depths[..count - 1]
   }
 }

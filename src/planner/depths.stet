@@ -1,6 +1,7 @@
-// Fits a sequence of numbers that never decreases to a sequence of wanted ones. This is the search
-// at the heart of the planner, with the pole's geometry taken out.
-part proofs/levels
+// Fits a sequence of depths that never decreases to a sequence of wanted ones. This is the search
+// at the heart of the planner, with the pole's geometry taken out. `Space`, in arranging.stet,
+// turns a line's height into its depth and back.
+part proofs/depths
 
 // Costs compare by `misses` first, so `distance` only breaks ties.
 internal data Cost { misses: Int = 0, distance: i128 = 0 }
@@ -18,36 +19,36 @@ internal fn Cost.add(self, other: Cost) -> Cost {
   Cost { misses: @misses + other.misses, distance: @distance + other.distance }
 }
 
-internal data Fit { levels: List<Int>, cost: Cost }
+internal data Fit { depths: List<Int>, cost: Cost }
 
-internal spec fn is_allowed(levels: [Int], limit: Int) -> Bool {
-  (every level in levels { 0 <= level <= limit }) and is_rising(levels)
+internal spec fn is_allowed(depths: [Int], limit: Int) -> Bool {
+  (every depth in depths { 0 <= depth <= limit }) and is_rising(depths)
 }
 
-internal spec fn is_rising(levels: [Int]) -> Bool {
-  every i in 0..levels.size {
-    every j in i..levels.size { levels[i] <= levels[j] }
+internal spec fn is_rising(depths: [Int]) -> Bool {
+  every i in 0..depths.size {
+    every j in i..depths.size { depths[i] <= depths[j] }
   }
 }
 
-internal spec fn miss(want: Int?, level: Int) -> Int {
-  if want is some(wanted) and wanted != level { 1 } else { 0 }
+internal spec fn miss(want: Int?, depth: Int) -> Int {
+  if want is some(wanted) and wanted != depth { 1 } else { 0 }
 }
 
-// How many of these levels, which may be for just the first items, aren't the wanted ones.
-internal spec fn count_misses(wanted: [Int?], levels: [Int]) -> Int {
-  if levels.size == 0 or levels.size > wanted.size { return 0 }
-  last = levels.size - 1
-  count_misses(wanted, levels[..last]) + miss(wanted[last], levels[last])
+// How many of these depths, which may be for just the first items, aren't the wanted ones.
+internal spec fn count_misses(wanted: [Int?], depths: [Int]) -> Int {
+  if depths.size == 0 or depths.size > wanted.size { return 0 }
+  last = depths.size - 1
+  count_misses(wanted, depths[..last]) + miss(wanted[last], depths[last])
 }
 
-// Returns a level from 0 to `limit` for each item, none of them less than the one before it. As few
-// items as possible miss their wanted level, and then by as little as possible in total. Any tie
-// that's left goes to the smaller levels. An item that wants none can go anywhere at no cost.
+// Returns a depth from 0 to `limit` for each item, none of them less than the one before it. As few
+// items as possible miss their wanted depth, and then by as little as possible in total. Any tie
+// that's left goes to the smaller depths. An item that wants none can go anywhere at no cost.
 internal fn closest_fit(wanted: [Int?], limit: Int) -> Fit {
   require limit >= 0
-  claim result.levels.size == wanted.size and is_allowed(result.levels, limit)
-  claim result.cost.misses == count_misses(wanted, result.levels)
+  claim result.depths.size == wanted.size and is_allowed(result.depths, limit)
+  claim result.cost.misses == count_misses(wanted, result.depths)
   claim is_cost_within(result.cost, wanted.size)
   claim every other: List<Int> {
     if other.size == wanted.size and is_allowed(other, limit) {
@@ -55,9 +56,9 @@ internal fn closest_fit(wanted: [Int?], limit: Int) -> Fit {
     }
   }
 
-  stops = useful_levels(wanted, limit)
+  stops = useful_depths(wanted, limit)
 
-  // costs[count][stop] is the least cost of the first `count` items, at levels up to stops[stop].
+  // costs[count][stop] is the least cost of the first `count` items, at depths up to stops[stop].
   var costs = List<List<Cost>>()
   costs.reserve(wanted.size + 1)
   costs.push(List.filled(stops.size, Cost {}))
@@ -78,21 +79,21 @@ internal fn closest_fit(wanted: [Int?], limit: Int) -> Fit {
   }
 
   Fit {
-    levels: trace_back(costs, stops, wanted, wanted.size, last),
+    depths: trace_back(costs, stops, wanted, wanted.size, last),
     cost: costs[wanted.size][last],
   }
 }
 
-// A best fit needs no levels but these, so the work doesn't grow with `limit`.
-fn useful_levels(wanted: [Int?], limit: Int) -> List<Int> {
+// A best fit needs no depths but these, so the work doesn't grow with `limit`.
+fn useful_depths(wanted: [Int?], limit: Int) -> List<Int> {
   require limit >= 0
-  claim has_useful_levels(result, wanted, limit)
+  claim has_useful_depths(result, wanted, limit)
 
   var stops = List<Int>()
   stops.reserve(wanted.size + 1)
   stops.push(0)
   for want in wanted {
-    if want is some(level) { stops.push(level.clamp(0, limit)) }
+    if want is some(depth) { stops.push(depth.clamp(0, limit)) }
   }
 
   stops.sort()
@@ -112,23 +113,23 @@ fn next_row(previous: [Cost], want: Int?, stops: [Int]) -> List<Cost> {
 
   var row = List<Cost>()
   row.reserve(stops.size)
-  for stop, level in stops {
-    here = previous[stop].plus(want, level)
+  for stop, depth in stops {
+    here = previous[stop].plus(want, depth)
     row.push(if stop > 0 and row[stop - 1] <= here { row[stop - 1] } else { here })
   }
 
   row
 }
 
-fn Cost.plus(self, want: Int?, level: Int) -> Cost {
+fn Cost.plus(self, want: Int?, depth: Int) -> Cost {
   proved require is_cost_within(self, 1 << 56)
 
   wanted = want else return self
-  if level == wanted { return self }
-  Cost { misses: @misses + 1, distance: @distance + (i128(level) - wanted).abs() }
+  if depth == wanted { return self }
+  Cost { misses: @misses + 1, distance: @distance + (i128(depth) - wanted).abs() }
 }
 
-// Returns the levels that cost costs[count][stop].
+// Returns the depths that cost costs[count][stop].
 fn trace_back(
   costs: [List<Cost>],
   stops: [Int],
@@ -141,20 +142,20 @@ fn trace_back(
   decreases count + stop
   claim terminates
   claim result.size == count and is_rising(result)
-  claim every level in result { stops[0] <= level <= stops[stop] }
+  claim every depth in result { stops[0] <= depth <= stops[stop] }
   claim count_misses(wanted, result) == costs[count][stop].misses
 
   if count == 0 {
-    var levels = List<Int>()
-    levels.reserve(wanted.size)
-    return levels
+    var depths = List<Int>()
+    depths.reserve(wanted.size)
+    return depths
   }
 
   if stop > 0 and costs[count][stop] == costs[count][stop - 1] {
     return trace_back(costs, stops, wanted, count, stop - 1)
   }
 
-  var levels = trace_back(costs, stops, wanted, count - 1, stop)
-  levels.push(stops[stop])
-  levels
+  var depths = trace_back(costs, stops, wanted, count - 1, stop)
+  depths.push(stops[stop])
+  depths
 }

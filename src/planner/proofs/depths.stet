@@ -1,9 +1,9 @@
 // Why no allowed sequence has fewer misses than the table of costs says.
-part of levels
+part of depths
 
-spec fn has_useful_levels(stops: [Int], wanted: [Int?], limit: Int) -> Bool {
+spec fn has_useful_depths(stops: [Int], wanted: [Int?], limit: Int) -> Bool {
   stops.size > 0 and stops[0] == 0 and is_allowed(stops, limit) and every want in wanted {
-    if want is some(level) and 0 <= level <= limit { stops.has(level) }
+    if want is some(depth) and 0 <= depth <= limit { stops.has(depth) }
   }
 }
 
@@ -32,8 +32,8 @@ spec fn is_table(costs: [List<Cost>], stops: [Int], wanted: [Int?], count: Int) 
     }
 }
 
-// Rounding each of `other`'s levels down to a stop keeps them in order and adds no miss, since
-// every wanted level that's in range is a stop. The table has already tried those rounded levels.
+// Rounding each of `other`'s depths down to a stop keeps them in order and adds no miss, since
+// every wanted depth that's in range is a stop. The table has already tried those rounded depths.
 proof fn table_is_least(
   costs: [List<Cost>],
   stops: [Int],
@@ -42,9 +42,9 @@ proof fn table_is_least(
   other: [Int],
   stop: Int,
 ) {
-  require is_table(costs, stops, wanted, wanted.size), has_useful_levels(stops, wanted, limit)
+  require is_table(costs, stops, wanted, wanted.size), has_useful_depths(stops, wanted, limit)
   require other.size <= wanted.size, is_allowed(other, limit), 0 <= stop < stops.size
-  require stop == stops.size - 1 or every level in other { level < stops[stop + 1] }
+  require stop == stops.size - 1 or every depth in other { depth < stops[stop + 1] }
   decreases other.size + stop
   claim costs[other.size][stop].misses <= count_misses(wanted, other)
 

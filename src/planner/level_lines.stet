@@ -1,6 +1,6 @@
 // Decides which of two attachments at the same height is the upper, so that their lines don't
 // cross.
-part proofs/ties
+part proofs/level_lines
 
 import survey { Attachment, Pole }
 import ./spans { is_line, lines_between, other_end }

@@ -1,5 +1,5 @@
 // Proves that swapping two level attachments turns their lines over, and no others.
-part of ties
+part of level_lines
 
 // The pair at `upper` was swapped if its lines came in the other order, and not if they came in
 // this.
