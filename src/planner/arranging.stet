@@ -4,7 +4,7 @@ pub module
 part proofs/arranging
 
 import survey { Clearances, Pole }
-import ./depths { Cost, Fit, closest_fit, count_misses, is_allowed, is_cost_within }
+import ./depths { Cost, Fit, closest_fit, fit_moves, is_allowed, is_cost_within }
 
 // `heights` has a height for each of the pole's attachments, in the same order.
 pub data Arrangement { strand: Int, heights: List<Int> }
@@ -61,7 +61,7 @@ internal fn arrange(pole: Pole, slot: Int, clearances: Clearances) -> (Arrangeme
   claim if result is some((chosen, cost)) {
     is_valid(chosen, pole, clearances)
       and slot_of(chosen) == slot
-      and cost.misses == count_moves(chosen, pole)
+      and cost.moves == count_moves(chosen, pole)
       and is_cost_within(cost, pole.attachments.size + 1)
   }
 
@@ -86,7 +86,7 @@ internal fn arrange(pole: Pole, slot: Int, clearances: Clearances) -> (Arrangeme
   fit = fit_with_strand_at(slot, pole, space)
   chosen = space.arrangement_at(fit.depths, slot)
   proof allowed_depths_are_valid(chosen, fit.depths, slot, pole, clearances, space)
-  proof misses_are_moves(chosen, fit.depths, slot, pole, space)
+  proof moves_agree(chosen, fit.depths, slot, pole, space)
   (chosen, fit.cost)
 }
 
@@ -130,7 +130,7 @@ fn fit_with_strand_at(slot: Int, pole: Pole, space: Space) -> Fit {
   proved require 0 <= slot <= pole.attachments.size and is_space_of(space, pole, space.clearances)
   claim is_fit_for(result, slot, pole, space)
   claim is_cost_within(result.cost, pole.attachments.size + 1)
-  claim needs_at_least(result.cost.misses, slot, pole, space.clearances)
+  claim needs_at_least(result.cost.moves, slot, pole, space.clearances)
 
   // Each attachment wants the depth that leaves it where it is, and the strand wants none.
   wanted: List<Int?> = List.filled_by(pole.attachments.size + 1, rank => {
@@ -142,17 +142,11 @@ fn fit_with_strand_at(slot: Int, pole: Pole, space: Space) -> Fit {
   fit = closest_fit(wanted, space.slack)
   prove every other: Arrangement {
     if is_valid(other, pole, space.clearances) and slot_of(other) == slot {
-      fit.cost.misses <= count_moves(other, pole)
+      fit.cost.moves <= count_moves(other, pole)
     }
   } by {
     valid_depths_are_allowed(other, pole, space.clearances)
-    misses_are_moves(
-      other,
-      depths_of(other, space.top, space.clearances.spacing),
-      slot,
-      pole,
-      space,
-    )
+    moves_agree(other, depths_of(other, space.top, space.clearances.spacing), slot, pole, space)
   }
 
   fit

@@ -3,20 +3,20 @@
 // turns a line's height into its depth and back.
 part proofs/depths
 
-// Costs compare by `misses` first, so `distance` only breaks ties.
-internal data Cost { misses: Int = 0, distance: i128 = 0 }
+// Costs compare by `moves` first, so the `inches` that they add up to only break ties.
+internal data Cost { moves: Int = 0, inches: i128 = 0 }
 
 Cost is Ordered
 
 // The most that `count` items can cost, which is far too little to overflow.
 internal spec fn is_cost_within(cost: Cost, count: Int) -> Bool {
-  0 <= cost.misses <= count and 0 <= cost.distance <= count * (1 << 64)
+  0 <= cost.moves <= count and 0 <= cost.inches <= count * (1 << 64)
 }
 
 internal fn Cost.add(self, other: Cost) -> Cost {
   proved require is_cost_within(self, 1 << 56) and is_cost_within(other, 1 << 56)
 
-  Cost { misses: @misses + other.misses, distance: @distance + other.distance }
+  Cost { moves: @moves + other.moves, inches: @inches + other.inches }
 }
 
 internal data Fit { depths: List<Int>, cost: Cost }
@@ -31,28 +31,29 @@ internal spec fn is_rising(depths: [Int]) -> Bool {
   }
 }
 
-internal spec fn miss(want: Int?, depth: Int) -> Int {
+// An item moves if it wants a depth and gets another.
+internal spec fn item_moves(want: Int?, depth: Int) -> Int {
   if want is some(wanted) and wanted != depth { 1 } else { 0 }
 }
 
-// How many of these depths, which may be for just the first items, aren't the wanted ones.
-internal spec fn count_misses(wanted: [Int?], depths: [Int]) -> Int {
+// How many items move to get these depths, which may be for just the first of them.
+internal spec fn fit_moves(wanted: [Int?], depths: [Int]) -> Int {
   if depths.size == 0 or depths.size > wanted.size { return 0 }
   last = depths.size - 1
-  count_misses(wanted, depths[..last]) + miss(wanted[last], depths[last])
+  fit_moves(wanted, depths[..last]) + item_moves(wanted[last], depths[last])
 }
 
 // Returns a depth from 0 to `limit` for each item, none of them less than the one before it. As few
-// items as possible miss their wanted depth, and then by as little as possible in total. Any tie
-// that's left goes to the smaller depths. An item that wants none can go anywhere at no cost.
+// items as possible move from their wanted depth, and then by as few inches as possible in total.
+// Any tie that's left goes to the smaller depths. An item that wants none is free to go anywhere.
 internal fn closest_fit(wanted: [Int?], limit: Int) -> Fit {
   require limit >= 0
   claim result.depths.size == wanted.size and is_allowed(result.depths, limit)
-  claim result.cost.misses == count_misses(wanted, result.depths)
+  claim result.cost.moves == fit_moves(wanted, result.depths)
   claim is_cost_within(result.cost, wanted.size)
   claim every other: List<Int> {
     if other.size == wanted.size and is_allowed(other, limit) {
-      result.cost.misses <= count_misses(wanted, other)
+      result.cost.moves <= fit_moves(wanted, other)
     }
   }
 
@@ -72,7 +73,7 @@ internal fn closest_fit(wanted: [Int?], limit: Int) -> Fit {
   last = stops.size - 1
   prove every other: List<Int> {
     if other.size == wanted.size and is_allowed(other, limit) {
-      costs[wanted.size][last].misses <= count_misses(wanted, other)
+      costs[wanted.size][last].moves <= fit_moves(wanted, other)
     }
   } by {
     table_is_least(costs, stops, wanted, limit, other, last)
@@ -114,19 +115,20 @@ fn next_row(previous: [Cost], want: Int?, stops: [Int]) -> List<Cost> {
   var row = List<Cost>()
   row.reserve(stops.size)
   for stop, depth in stops {
-    here = previous[stop].plus(want, depth)
+    here = previous[stop].after_placing(want, depth)
     row.push(if stop > 0 and row[stop - 1] <= here { row[stop - 1] } else { here })
   }
 
   row
 }
 
-fn Cost.plus(self, want: Int?, depth: Int) -> Cost {
+// Returns the cost once one more item has been put at this depth.
+fn Cost.after_placing(self, want: Int?, depth: Int) -> Cost {
   proved require is_cost_within(self, 1 << 56)
 
   wanted = want else return self
   if depth == wanted { return self }
-  Cost { misses: @misses + 1, distance: @distance + (i128(depth) - wanted).abs() }
+  Cost { moves: @moves + 1, inches: @inches + (i128(depth) - wanted).abs() }
 }
 
 // Returns the depths that cost costs[count][stop].
@@ -143,7 +145,7 @@ fn trace_back(
   claim terminates
   claim result.size == count and is_rising(result)
   claim every depth in result { stops[0] <= depth <= stops[stop] }
-  claim count_misses(wanted, result) == costs[count][stop].misses
+  claim fit_moves(wanted, result) == costs[count][stop].moves
 
   if count == 0 {
     var depths = List<Int>()

@@ -199,7 +199,7 @@ fn fewest_moves(choices: [Choice?]) -> Int {
   claim is_cheapest(result, choices)
 
   (_, best) = best_slot(choices, [], 0) else panic("a pole alone can take any slot")
-  best.cost.misses
+  best.cost.moves
 }
 
 fn place(pole: Pole, slot: Int, clearances: Clearances) -> Placement {

@@ -22,7 +22,7 @@ internal spec fn is_open(choices: [Choice?], slot: Int) -> Bool {
 }
 
 internal spec fn moves_for(choices: [Choice?], slot: Int) -> Int {
-  if 0 <= slot < choices.size and choices[slot] is some(choice) { choice.cost.misses } else { 0 }
+  if 0 <= slot < choices.size and choices[slot] is some(choice) { choice.cost.moves } else { 0 }
 }
 
 internal spec fn are_within(choices: [Choice?], count: Int) -> Bool {
@@ -152,7 +152,7 @@ internal fn best_slot(choices: [Choice?], lines: [Line], from_slot: Int) -> (Int
       some((leader, choice)) => start <= leader < slot
         and choices[leader] == choice
         and every tried in start..slot {
-          if is_open(choices, tried) { choice.cost.misses <= moves_for(choices, tried) }
+          if is_open(choices, tried) { choice.cost.moves <= moves_for(choices, tried) }
         }
       none => every tried in start..slot { not is_open(choices, tried) }
     }

@@ -1,8 +1,8 @@
 // Each choice is its moves, its inches and its height.
 fn choices_of(poles: [List<(Int, Int, Int)>]) -> List<List<Choice?>> {
   poles.map(pole => List.filled_by(pole.size, slot => {
-    (misses, distance, height) = pole[slot]
-    some(Choice { cost: Cost { misses, distance }, height })
+    (moves, inches, height) = pole[slot]
+    some(Choice { cost: Cost { moves, inches }, height })
   }))
 }
 

@@ -1,5 +1,4 @@
-// Why valid arrangements and allowed sequences of depths are the same thing, with a miss for each
-// move.
+// Why valid arrangements and allowed sequences of depths are the same thing, with as many moves.
 part of arranging
 
 spec fn top_of(pole: Pole, clearances: Clearances) -> Int {
@@ -53,7 +52,7 @@ spec fn wanted_depths(slot: Int, pole: Pole, space: Space) -> [Int?] {
 spec fn is_fit_for(fit: Fit, slot: Int, pole: Pole, space: Space) -> Bool {
   fit.depths.size == pole.attachments.size + 1
     and is_allowed(fit.depths, space.slack)
-    and fit.cost.misses == count_misses(wanted_depths(slot, pole, space), fit.depths)
+    and fit.cost.moves == fit_moves(wanted_depths(slot, pole, space), fit.depths)
 }
 
 // Every valid arrangement with the strand in this slot has at least this many moves.
@@ -126,21 +125,15 @@ proof fn valid_needs_room(arrangement: Arrangement, pole: Pole, clearances: Clea
   }
 }
 
-proof fn misses_are_moves(
-  arrangement: Arrangement,
-  depths: [Int],
-  slot: Int,
-  pole: Pole,
-  space: Space,
-) {
+proof fn moves_agree(arrangement: Arrangement, depths: [Int], slot: Int, pole: Pole, space: Space) {
   require has_depths(arrangement, depths, slot, space), depths.size == pole.attachments.size + 1
-  claim count_misses(wanted_depths(slot, pole, space), depths) == count_moves(arrangement, pole)
+  claim fit_moves(wanted_depths(slot, pole, space), depths) == count_moves(arrangement, pole)
 
-  first_misses_are_moves(arrangement, depths, slot, pole, space, depths.size)
+  first_moves_agree(arrangement, depths, slot, pole, space, depths.size)
 }
 
 // The same, for the first `count` ranks.
-proof fn first_misses_are_moves(
+proof fn first_moves_agree(
   arrangement: Arrangement,
   depths: [Int],
   slot: Int,
@@ -151,12 +144,12 @@ proof fn first_misses_are_moves(
   require has_depths(arrangement, depths, slot, space), depths.size == pole.attachments.size + 1
   require 0 <= count <= depths.size
   decreases count
-  claim count_misses(wanted_depths(slot, pole, space), depths[..count])
+  claim fit_moves(wanted_depths(slot, pole, space), depths[..count])
     == range_list(0, if count <= slot { count } else { count - 1 })
       .count(at => is_moved(at, arrangement, pole))
 
   if count > 0 {
-    first_misses_are_moves(arrangement, depths, slot, pole, space, count - 1)
+    first_moves_agree(arrangement, depths, slot, pole, space, count - 1)
     prove depths[..count][..count - 1] == depths[..count - 1]
   }
 }

@@ -8,28 +8,30 @@ spec fn slot_in(placement: Placement) -> Int {
   }
 }
 
-spec fn moves_in(placement: Placement, pole: Pole) -> Int {
+spec fn placement_moves(placement: Placement, pole: Pole) -> Int {
   if placement is :attach(arrangement) { count_moves(arrangement, pole) } else { 0 }
 }
 
 // No placement in this slot has fewer moves.
 spec fn is_floor(moves: Int, slot: Int, pole: Pole, clearances: Clearances) -> Bool {
   every other: Placement {
-    if fits(other, pole, clearances) and slot_in(other) == slot { moves <= moves_in(other, pole) }
+    if fits(other, pole, clearances) and slot_in(other) == slot {
+      moves <= placement_moves(other, pole)
+    }
   }
 }
 
 spec fn is_best_at(placement: Placement, slot: Int, pole: Pole, clearances: Clearances) -> Bool {
   fits(placement, pole, clearances)
     and slot_in(placement) == slot
-    and is_floor(moves_in(placement, pole), slot, pole, clearances)
+    and is_floor(placement_moves(placement, pole), slot, pole, clearances)
 }
 
 spec fn is_choice_for(choice: Choice, slot: Int, pole: Pole, clearances: Clearances) -> Bool {
-  is_floor(choice.cost.misses, slot, pole, clearances) and any placement: Placement {
+  is_floor(choice.cost.moves, slot, pole, clearances) and any placement: Placement {
     fits(placement, pole, clearances)
       and slot_in(placement) == slot
-      and moves_in(placement, pole) == choice.cost.misses
+      and placement_moves(placement, pole) == choice.cost.moves
   }
 }
 
