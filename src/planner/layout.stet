@@ -46,28 +46,6 @@ pub spec fn crosses(before: Pole, on_before: Placement, after: Pole, on_after: P
   }
 }
 
-// The owner has attachments on the pole, and they all end up on this side of the strand.
-pub spec fn is_all_on(is_upper_side: Bool, owner: Int, pole: Pole, placement: Placement) -> Bool {
-  pole.attachments.any(attachment => attachment.owner == owner)
-    and every at, attachment in pole.attachments {
-      if attachment.owner == owner { is_above(at, placement) == is_upper_side }
-    }
-}
-
-// No owner is all above the strand on one of the poles, and all below it on the other.
-pub spec fn keeps_sides(
-  before: Pole,
-  on_before: Placement,
-  after: Pole,
-  on_after: Placement,
-) -> Bool {
-  every owner: Size {
-    not (is_all_on(true, owner, before, on_before) and is_all_on(false, owner, after, on_after))
-      and not (is_all_on(false, owner, before, on_before)
-        and is_all_on(true, owner, after, on_after))
-  }
-}
-
 // The rules for a whole survey: every placement fits, and no span has a crossing.
 pub spec fn is_sound(placements: [Placement], poles: [Pole], clearances: Clearances) -> Bool {
   placements.size == poles.size
@@ -113,13 +91,6 @@ pub fn lay_out(poles: [Pole], clearances: Clearances) -> Layout {
     }
   }
 
-  // This holds however the lines are paired.
-  claim every at, pole in poles {
-    if pole.span_from is some(from) {
-      keeps_sides(poles[from], result.placements[from], pole, result.placements[at])
-    }
-  }
-
   claim every at, pole in poles {
     if result.placements[at] is :attach(chosen) { keeps_order(chosen, pole) }
   }
@@ -151,16 +122,6 @@ pub fn lay_out(poles: [Pole], clearances: Clearances) -> Layout {
     if placements[at] is :attach(_) { is_fewest_alone(moves, poles[at], clearances) }
   } by {
     cheapest_is_fewest(moves, placements[at], own[at], poles[at], clearances)
-  }
-
-  prove every at, pole in poles {
-    if pole.span_from is some(from) {
-      keeps_sides(poles[from], placements[from], pole, placements[at])
-    }
-  } by {
-    if pole.span_from is some(from) {
-      uncrossed_keeps_sides(poles[from], placements[from], pole, placements[at])
-    }
   }
 
   Layout { placements, moves_alone }

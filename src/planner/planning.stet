@@ -1,11 +1,11 @@
 // Plans every pole of a survey, and turns each arrangement into a list of moves.
 pub module
 
+part proofs/planning
+
 import survey { Label, Pole, Survey }
 import ./arranging { Arrangement, count_moves, is_moved, is_safe_height, keeps_order }
-import ./layout {
-  Layout, Placement, is_sound, keeps_sides, lay_out, total_moves, uncrossed_keeps_sides,
-}
+import ./layout { Placement, crosses, is_above, is_sound, lay_out, total_moves }
 import ./lengthening { lengthen_moves }
 import ./level_lines { is_level_pair, is_reordering, order_level_lines }
 import ./spans { is_line }
@@ -51,6 +51,7 @@ pub fn plan_survey(surveyed: Survey) -> Plan {
     if placed[at] is :attach(arrangement) { keeps_order(arrangement, pole) }
   }
 
+  // This holds however the lines are paired.
   claim every at, pole in ordered {
     if pole.span_from is some(from) { keeps_sides(ordered[from], placed[from], pole, placed[at]) }
   } by {
@@ -80,14 +81,31 @@ pub fn plan_survey(surveyed: Survey) -> Plan {
     }
   }
 
-  poles = order_level_lines(surveyed.poles)
-  Layout { placements: chosen, moves_alone } = lay_out(poles, surveyed.clearances)
-  placements = lengthen_moves(chosen, poles, surveyed.clearances, surveyed.shortest_move)
+  ordered = order_level_lines(surveyed.poles)
+  laid_out = lay_out(ordered, surveyed.clearances)
+  placed = lengthen_moves(laid_out.placements, ordered, surveyed.clearances, surveyed.shortest_move)
   Plan {
     poles: List.filled_by(
-      placements.size,
-      at => plan_pole(poles[at], placements[at], moves_alone[at]),
+      placed.size,
+      at => plan_pole(ordered[at], placed[at], laid_out.moves_alone[at]),
     ),
+  }
+}
+
+// The owner has attachments on the pole, and they all end up on this side of the strand.
+spec fn is_all_on(is_upper_side: Bool, owner: Int, pole: Pole, placement: Placement) -> Bool {
+  pole.attachments.any(attachment => attachment.owner == owner)
+    and every at, attachment in pole.attachments {
+      if attachment.owner == owner { is_above(at, placement) == is_upper_side }
+    }
+}
+
+// No owner is all above the strand on one of the poles, and all below it on the other.
+spec fn keeps_sides(before: Pole, on_before: Placement, after: Pole, on_after: Placement) -> Bool {
+  every owner: Size {
+    not (is_all_on(true, owner, before, on_before) and is_all_on(false, owner, after, on_after))
+      and not (is_all_on(false, owner, before, on_before)
+        and is_all_on(true, owner, after, on_after))
   }
 }
 
