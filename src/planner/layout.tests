@@ -3,12 +3,14 @@ import survey { Attachment }
 import ./poles { pole_with, usual }
 import ./search { every_valid_arrangement, score }
 
-// A slow model, from the ticket's words. One way to do a pole has its `score`, and says of each
-// attachment whether it's above the strand.
+// A slow model of the choice of a plan: no crossing, then the fewest moves, then the fewest inches,
+// and then the highest strand on the first pole that differs.
+
+// One way to do a pole has its `score`, and says of each attachment whether it's above the strand.
 data Way { placement: Placement, is_above: List<Bool>, score: (Int, Int, Int) }
 
 // Other poles only see which attachments are above the strand, so just the best way to have each
-// set of them there is kept, best first. A tie that the ticket leaves open goes to the higher
+// set of them there is kept, best first. Of two with the same score, that's the one with the higher
 // attachments.
 fn ways_to_do(pole: Pole, clearances: Clearances) -> List<Way> {
   var ways = List<Way>()

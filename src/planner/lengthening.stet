@@ -6,7 +6,7 @@ import ./arranging { Arrangement, is_valid }
 import ./layout { Placement, is_above, is_sound, total_moves }
 import ./spans { Line, is_line, lines_between }
 
-// The ticket's rule: a move of less than `shortest` becomes that long, in the same direction.
+// A move of less than `shortest` becomes that long, in the same direction.
 spec fn drillable(from: Int, to: Int, shortest: Int) -> Int {
   if from < to < from + shortest { return from + shortest }
   if from - shortest < to < from { return from - shortest }

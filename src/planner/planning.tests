@@ -24,7 +24,8 @@ fn are_level(pole: Pole, one: LineName, other: LineName) -> Bool {
     and pole.attachments.count(attachment => attachment.height == height) == 2
 }
 
-// A slow model, from the ticket's words. The two lines are level on the pole at `start`.
+// A slow model of the order of two lines that are level on the pole at `start`. It's their order on
+// the earliest pole where they part, or if they never do, on the earliest that they reach.
 fn goes_on_top(one: LineName, other: LineName, start: Int, poles: [Pole]) -> Bool {
   var reached: List<Int> = [start], next = 0
   while reached.get(next) is some(here) {
@@ -42,7 +43,7 @@ fn goes_on_top(one: LineName, other: LineName, start: Int, poles: [Pole]) -> Boo
   i < j
 }
 
-fn in_the_tickets_order(poles: [Pole]) -> List<Pole> {
+fn in_parting_order(poles: [Pole]) -> List<Pole> {
   List.filled_by(poles.size, at => {
     pole = poles[at]
     var attachments = copy pole.attachments
@@ -88,9 +89,9 @@ fn random_survey(seed: u64) -> Survey {
   }
 }
 
-test "the plan is the one for level lines that are in the ticket's order" (seed: u64) {
+test "the plan is the one for level lines in the order that they part in" (seed: u64) {
   surveyed = random_survey(seed)
-  poles = in_the_tickets_order(surveyed.poles)
+  poles = in_parting_order(surveyed.poles)
   layout = lay_out(poles, surveyed.clearances)
   placed = lengthen_moves(layout.placements, poles, surveyed.clearances, surveyed.shortest_move)
   expect plan_survey(surveyed).poles
@@ -98,7 +99,7 @@ test "the plan is the one for level lines that are in the ticket's order" (seed:
 }
 
 // Nearly every pole has both lines, so they often part on several branches that disagree.
-test "level lines are in the ticket's order on a route with many branches" (seed: u64) {
+test "level lines follow their earliest parting on a route with many branches" (seed: u64) {
   var rng = random.new(seed)
   poles = List.filled_by(1 + rng.below(20), at => {
     first = rng.below(2)
@@ -114,7 +115,7 @@ test "level lines are in the ticket's order on a route with many branches" (seed
     }
   })
 
-  expect order_level_lines(poles) == in_the_tickets_order(poles)
+  expect order_level_lines(poles) == in_parting_order(poles)
 }
 
 // Carries out the moves of two level lines that have different owners. It's none on a replaced
