@@ -6,8 +6,8 @@ part proofs/letters
 
 import smtp
 import survey { Survey, is_label }
-import unicode
 import planner/planning { Move, Plan, PolePlan, Strand }
+import ./tables { Row, are_words, has_line_break, has_words, table_of }
 
 // `name` tells this letter from the plan's others, and is safe to use in a file's name.
 pub data Letter { name: Text, to: smtp.Mailbox, subject: Text, text: Text }
@@ -87,14 +87,10 @@ spec fn body_of(text: [u8]) -> [List<u8>] {
   if lines.size < 5 { [] } else { lines[2..lines.size - 3] }
 }
 
-spec fn words_in(line: [u8]) -> [List<u8>] { line.parts(' ').filter(word => word.size > 0) }
-
 // The line has the pole's number, which way to move, the old height and the new, and nothing else.
 spec fn is_row_for(line: [u8], move: Move) -> Bool {
   direction: [u8] = if move.from < move.to { "raise" } else { "lower" }
-  line.starts_with(move.pole + " ")
-    and words_in(line[move.pole.size + 1..])
-      == [direction, signed_decimal(move.from), signed_decimal(move.to)]
+  has_words(line, move.pole, [direction, signed_decimal(move.from), signed_decimal(move.to)])
 }
 
 // After a notice's request, its units, a blank line and the headings, it has one row for each move.
@@ -103,16 +99,11 @@ spec fn lists_moves(text: [u8], moves: [Move]) -> Bool {
   body.size == 4 + moves.size and every at, move in moves { is_row_for(body[4 + at], move) }
 }
 
-// The line has the pole's number and the height, and nothing else.
-spec fn gives_height(line: [u8], number: [u8], height: Int) -> Bool {
-  line.starts_with(number + " ") and words_in(line[number.size + 1..]) == [signed_decimal(height)]
-}
-
 // The line is the one that the summary should have for this pole.
 spec fn is_line_for(line: [u8], pole: PolePlan) -> Bool {
   match pole.work {
     :replace => line == "Pole " + pole.number
-    :attach(strand, _) => gives_height(line, pole.number, strand)
+    :attach(strand, _) => has_words(line, pole.number, [signed_decimal(strand)])
   }
 }
 
@@ -173,7 +164,7 @@ fn notice(request: Request, surveyed: Survey) -> Letter {
     "Heights are in inches.",
     "",
   ]
-  body.append(table_of(request.moves))
+  body.append(move_table(request.moves))
 
   Letter {
     // The number keeps apart two attachers whose names have the same letters.
@@ -184,65 +175,19 @@ fn notice(request: Request, surveyed: Survey) -> Letter {
   }
 }
 
-// The cells of one line of a notice's table.
-data Row { pole: Text, direction: Text, from: Text, to: Text }
-
-// The width of each column, as it's displayed.
-data Widths { pole: Int = 0, direction: Int = 0, from: Int = 0, to: Int = 0 }
-
 // Returns the line of headings, and then a line for each move.
-fn table_of(moves: [Move]) -> List<Text> {
+fn move_table(moves: [Move]) -> List<Text> {
   claim result.size == moves.size + 1 and every line in result { not line.has('\n') }
   claim every at, move in moves { is_row_for(result[at + 1], move) }
 
-  var rows: List<Row> = [
-    Row { pole: "Pole", direction: "Move", from: "Old height", to: "New height" },
-  ]
+  var rows: List<Row<3>> = [Row { pole: "Pole", cells: ["Move", "Old height", "New height"] }]
   rows.append(moves.map(move => Row {
     pole: move.pole,
-    direction: move.direction(),
-    from: "{move.from}",
-    to: "{move.to}",
+    cells: [move.direction(), "{move.from}", "{move.to}"],
   }))
 
-  widths = Widths.of(rows)
-  rows.map(row => row.line(widths))
-}
-
-fn Widths.of(rows: [Row]) -> Widths {
-  var widths = Widths {}
-  for row in rows {
-    widths.pole = max(widths.pole, unicode.display_width(row.pole))
-    widths.direction = max(widths.direction, row.direction.size)
-    widths.from = max(widths.from, row.from.size)
-    widths.to = max(widths.to, row.to.size)
-  }
-
-  widths
-}
-
-// Words are aligned left, and heights right.
-fn Row.line(self, widths: Widths) -> Text {
-  claim result.has('\n')
-    == (@pole.has('\n') or @direction.has('\n') or @from.has('\n') or @to.has('\n'))
-  claim result.starts_with(@pole + " ")
-  claim words_in(result[@pole.size + 1..]) == words_in(@direction) + words_in(@from) + words_in(@to)
-
-  first = gap(widths.pole - unicode.display_width(@pole))
-  second = gap(widths.direction - @direction.size + widths.from - @from.size)
-  third = gap(widths.to - @to.size)
-  proof gap_parts_words(@from, third, @to)
-  proof gap_parts_words(@direction, second, @from + third + @to)
-  proof gap_parts_words([], first[1..], @direction + second + (@from + third + @to))
-  "{@pole}{first}{@direction}{second}{@from}{third}{@to}"
-}
-
-// The spaces between two cells.
-fn gap(padding: Int) -> Text {
-  require padding >= 0
-  claim result.size >= 2 and every byte in result.bytes { byte == ' ' }
-
-  " ".repeat(padding + 2)
+  prove every row in rows { not has_line_break(row.pole, row.cells) }
+  table_of(rows, [:left, :right, :right])
 }
 
 const max_suffix_bytes = 40  // File names can't be long, and the number already makes them unique.
@@ -293,33 +238,19 @@ fn summary(plan: Plan, surveyed: Survey) -> Letter {
   }
 }
 
-// The cells of one line of the summary's table.
-data StrandRow { pole: Text, height: Text }
-
 // Returns the line of headings, and then a line for each strand.
 fn strand_table(strands: [Strand]) -> List<Text> {
   claim result.size == strands.size + 1 and every line in result { not line.has('\n') }
-  claim every at, strand in strands { gives_height(result[at + 1], strand.pole, strand.height) }
-
-  var rows: List<StrandRow> = [StrandRow { pole: "Pole", height: "Strand height" }]
-  rows.append(strands.map(strand => StrandRow { pole: strand.pole, height: "{strand.height}" }))
-
-  var pole_width = 0, height_width = 0
-  for row in rows {
-    pole_width = max(pole_width, unicode.display_width(row.pole))
-    height_width = max(height_width, row.height.size)
+  claim every at, strand in strands {
+    has_words(result[at + 1], strand.pole, [signed_decimal(strand.height)])
   }
 
-  rows.map(row => row.line(pole_width, height_width))
-}
+  var rows: List<Row<1>> = [Row { pole: "Pole", cells: ["Strand height"] }]
+  rows.append(strands.map(strand => Row { pole: strand.pole, cells: ["{strand.height}"] }))
+  prove every row in rows { not has_line_break(row.pole, row.cells) }
+  prove every at, strand in strands {
+    are_words(rows[at + 1].cells) and rows[at + 1].cells[..] == [signed_decimal(strand.height)]
+  }
 
-// As in a notice, the pole is aligned left, and the height right.
-fn StrandRow.line(self, pole_width: Int, height_width: Int) -> Text {
-  claim result.has('\n') == (@pole.has('\n') or @height.has('\n'))
-  claim result.starts_with(@pole + " ")
-  claim words_in(result[@pole.size + 1..]) == words_in(@height)
-
-  spaces = gap(pole_width - unicode.display_width(@pole) + height_width - @height.size)
-  proof gap_parts_words([], spaces[1..], @height)
-  "{@pole}{spaces}{@height}"
+  table_of(rows, [:right])
 }

@@ -1,4 +1,5 @@
 import survey { Clearances }
+import unicode
 import planner/planning { Work }
 
 fn mailbox(name: Str, address: Str) -> smtp.Mailbox {
@@ -165,7 +166,7 @@ fn library_table(moves: [Move]) -> Text {
 test "a notice's columns line up as the library's do" (first: Move, others: List<Move>) {
   wide = Move { pole: "電柱 7-é", owner: 0, from: 12_345_678_901, to: 216 }
   for moves in [[first] + others, [first, wide] + others] {
-    expect table_of(moves).join("\n") + "\n" == library_table(moves)
+    expect move_table(moves).join("\n") + "\n" == library_table(moves)
   }
 }
 
