@@ -2,7 +2,7 @@
 // summary.
 pub module
 
-part proofs/letters
+part letter_specs, proofs/letters
 
 import smtp
 import survey { Survey, is_label }
@@ -11,6 +11,10 @@ import ./tables { Row, are_words, has_line_break, has_words, table_of }
 
 // `name` tells this letter from the plan's others, and is safe to use in a file's name.
 pub data Letter { name: Text, to: smtp.Mailbox, subject: Text, text: Text }
+
+pub fn Letter.to_mail(self, sender: smtp.Mailbox) -> smtp.Mail {
+  smtp.Mail { sender, to: [@to], subject: @subject, text: @text }
+}
 
 // The moves that one attacher is asked to make.
 data Request { owner: Size, moves: List<Move> }
@@ -50,107 +54,6 @@ pub fn letters_for(plan: Plan, surveyed: Survey) -> List<Letter> {
   letters
 }
 
-fn requests_for(moves: [Move], attacher_count: Size) -> List<Request> {
-  require moves.all(move => move.owner < attacher_count)
-
-  // Each move is in exactly one request.
-  claim every move in moves { result.count(request => request.moves.has(move)) == 1 }
-
-  // A request has all of its owner's moves and nothing else, and nobody gets two or an empty one.
-  claim every request in result {
-    request.moves.size > 0 and request.moves == moves.filter(move => move.owner == request.owner)
-  }
-
-  claim every at in 1..result.size { result[at - 1].owner < result[at].owner }
-
-  var requests = List<Request>()
-  for owner in 0..attacher_count {
-    invariant every request in requests { request.owner < owner }
-    invariant every move in moves {
-      requests.count(request => request.moves.has(move)) == Int(move.owner < owner)
-    }
-
-    owned = moves.filter(move => move.owner == owner)
-    if not owned.is_empty() { requests.push(Request { owner, moves: owned }) }
-  }
-
-  requests
-}
-
-pub fn Letter.to_mail(self, sender: smtp.Mailbox) -> smtp.Mail {
-  smtp.Mail { sender, to: [@to], subject: @subject, text: @text }
-}
-
-// A letter's lines between its greeting and its signature, without the blank line beside each.
-spec fn body_of(text: [u8]) -> [List<u8>] {
-  lines = text.parts('\n')
-  if lines.size < 5 { [] } else { lines[2..lines.size - 3] }
-}
-
-// The line has the pole's number, which way to move, the old height and the new, and nothing else.
-spec fn is_row_for(line: [u8], move: Move) -> Bool {
-  direction: [u8] = if move.from < move.to { "raise" } else { "lower" }
-  has_words(line, move.pole, [direction, signed_decimal(move.from), signed_decimal(move.to)])
-}
-
-// After a notice's request, its units, a blank line and the headings, it has one row for each move.
-spec fn lists_moves(text: [u8], moves: [Move]) -> Bool {
-  body = body_of(text)
-  body.size == 4 + moves.size and every at, move in moves { is_row_for(body[4 + at], move) }
-}
-
-// The line is the one that the summary should have for this pole.
-spec fn is_line_for(line: [u8], pole: PolePlan) -> Bool {
-  match pole.work {
-    :replace => line == "Pole " + pole.number
-    :attach(strand, _) => has_words(line, pole.number, [signed_decimal(strand)])
-  }
-}
-
-// After a sentence and a blank line, there's one line for each pole to replace.
-spec fn lists_replacements(lines: [List<u8>], plan: Plan) -> Bool {
-  replaced = plan.poles.filter(pole => pole.work is :replace)
-  if replaced.is_empty() {
-    return lines == ["No pole needs replacement for your new strand."]
-  }
-
-  lines.size == 2 + replaced.size
-    and every at, pole in replaced { is_line_for(lines[2 + at], pole) }
-}
-
-// After a sentence between blank lines and the headings, there's one line for each other pole.
-spec fn lists_strands(lines: [List<u8>], plan: Plan) -> Bool {
-  attached = plan.poles.filter(pole => pole.work is not :replace)
-  if attached.is_empty() { return lines.is_empty() }
-
-  lines.size == 4 + attached.size
-    and every at, pole in attached { is_line_for(lines[4 + at], pole) }
-}
-
-// The summary has the replacements, then the strand's heights, and nothing else.
-spec fn lists_poles(text: [u8], plan: Plan) -> Bool {
-  body = body_of(text)
-  replaced = plan.poles.filter(pole => pole.work is :replace)
-  end = if replaced.is_empty() { 1 } else { 2 + replaced.size }
-  end <= body.size and lists_replacements(body[..end], plan) and lists_strands(body[end..], plan)
-}
-
-fn compose(to: Str, body: [Text], from: Str) -> Text {
-  proved require not to.has('\n') and not from.has('\n')
-  proved require every line in body { not line.has('\n') }
-  claim body_of(result) == body
-
-  var text = "To {to}:\n\n"
-  for at, line in body {
-    invariant text.parts('\n') == ["To " + to + ":", ""] + body[..at] + [""]
-
-    proof line_is_added(text, line)
-    text.add("{line}\n")
-  }
-
-  text + "\n{from}\n"
-}
-
 fn notice(request: Request, surveyed: Survey) -> Letter {
   require request.owner < surveyed.attachers.size
   claim result.to == surveyed.attachers[request.owner]
@@ -173,37 +76,6 @@ fn notice(request: Request, surveyed: Survey) -> Letter {
     subject: "Make-ready notice for {newcomer}: {count} to move",
     text: compose(to.name, body, surveyed.engineer.name),
   }
-}
-
-// Returns the line of headings, and then a line for each move.
-fn move_table(moves: [Move]) -> List<Text> {
-  claim result.size == moves.size + 1 and every line in result { not line.has('\n') }
-  claim every at, move in moves { is_row_for(result[at + 1], move) }
-
-  var rows: List<Row<3>> = [Row { pole: "Pole", cells: ["Move", "Old height", "New height"] }]
-  rows.append(moves.map(move => Row {
-    pole: move.pole,
-    cells: [move.direction(), "{move.from}", "{move.to}"],
-  }))
-
-  prove every row in rows { not has_line_break(row.pole, row.cells) }
-  table_of(rows, [:left, :right, :right])
-}
-
-const max_suffix_bytes = 40  // File names can't be long, and the number already makes them unique.
-
-// Turns "AT&T West" into "-at-t-west".
-fn name_suffix(name: Str) -> Text {
-  var suffix = "-"
-  for byte in name.bytes {
-    if byte is 'a'..='z' | 'A'..='Z' | '0'..='9' {
-      suffix.push(byte.lower_ascii())
-    } else if not suffix.ends_with("-") {
-      suffix.push('-')
-    }
-  }
-
-  suffix.first_bytes(max_suffix_bytes).trim_suffix("-")
 }
 
 fn summary(plan: Plan, surveyed: Survey) -> Letter {
@@ -238,6 +110,38 @@ fn summary(plan: Plan, surveyed: Survey) -> Letter {
   }
 }
 
+// Puts the greeting before the body, and the signature after it.
+fn compose(to: Str, body: [Text], from: Str) -> Text {
+  proved require not to.has('\n') and not from.has('\n')
+  proved require every line in body { not line.has('\n') }
+  claim body_of(result) == body
+
+  var text = "To {to}:\n\n"
+  for at, line in body {
+    invariant text.parts('\n') == ["To " + to + ":", ""] + body[..at] + [""]
+
+    proof line_is_added(text, line)
+    text.add("{line}\n")
+  }
+
+  text + "\n{from}\n"
+}
+
+// Returns the line of headings, and then a line for each move.
+fn move_table(moves: [Move]) -> List<Text> {
+  claim result.size == moves.size + 1 and every line in result { not line.has('\n') }
+  claim every at, move in moves { is_row_for(result[at + 1], move) }
+
+  var rows: List<Row<3>> = [Row { pole: "Pole", cells: ["Move", "Old height", "New height"] }]
+  rows.append(moves.map(move => Row {
+    pole: move.pole,
+    cells: [move.direction(), "{move.from}", "{move.to}"],
+  }))
+
+  prove every row in rows { not has_line_break(row.pole, row.cells) }
+  table_of(rows, [:left, :right, :right])
+}
+
 // Returns the line of headings, and then a line for each strand.
 fn strand_table(strands: [Strand]) -> List<Text> {
   claim result.size == strands.size + 1 and every line in result { not line.has('\n') }
@@ -253,4 +157,47 @@ fn strand_table(strands: [Strand]) -> List<Text> {
   }
 
   table_of(rows, [:right])
+}
+
+fn requests_for(moves: [Move], attacher_count: Size) -> List<Request> {
+  require moves.all(move => move.owner < attacher_count)
+
+  // Each move is in exactly one request.
+  claim every move in moves { result.count(request => request.moves.has(move)) == 1 }
+
+  // A request has all of its owner's moves and nothing else, and nobody gets two or an empty one.
+  claim every request in result {
+    request.moves.size > 0 and request.moves == moves.filter(move => move.owner == request.owner)
+  }
+
+  claim every at in 1..result.size { result[at - 1].owner < result[at].owner }
+
+  var requests = List<Request>()
+  for owner in 0..attacher_count {
+    invariant every request in requests { request.owner < owner }
+    invariant every move in moves {
+      requests.count(request => request.moves.has(move)) == Int(move.owner < owner)
+    }
+
+    owned = moves.filter(move => move.owner == owner)
+    if not owned.is_empty() { requests.push(Request { owner, moves: owned }) }
+  }
+
+  requests
+}
+
+const max_suffix_bytes = 40  // File names can't be long, and the number already makes them unique.
+
+// Turns "AT&T West" into "-at-t-west".
+fn name_suffix(name: Str) -> Text {
+  var suffix = "-"
+  for byte in name.bytes {
+    if byte is 'a'..='z' | 'A'..='Z' | '0'..='9' {
+      suffix.push(byte.lower_ascii())
+    } else if not suffix.ends_with("-") {
+      suffix.push('-')
+    }
+  }
+
+  suffix.first_bytes(max_suffix_bytes).trim_suffix("-")
 }
