@@ -84,6 +84,16 @@ test "write says so if it can't keep a folder's group" with scenarios {
   })
 }
 
+test "a folder that exists is refused if its name has more than 238 bytes" with scenarios {
+  (size, exists, exit_code) = each((238, true, 0), (239, true, 3), (239, false, 0))
+  name = "a".repeat(size)
+  with_example(() => {
+    if exists { main_host().run_function(() => io.make_folders("./{name}")) }
+    expect run_command("write survey.json {name}").exit_code == exit_code
+    expect names_in("./{name}").size == if exit_code == 0 { 3 } else { 0 }
+  })
+}
+
 test "write fills a folder on a disk whose modes can't be set" with scenarios {
   with_example(() => {
     main_host().edit_disk(disk => { disk.fixed_mode = 0o777 })
