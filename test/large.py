@@ -2,15 +2,12 @@
 # Plans a long route with one very crowded pole, carries out the moves in the saved emails, and checks
 # the poles that result.
 import collections
-import email
-import json
-import os
-import pathlib
 import random
 import re
-import subprocess
 
-POLE_COUNT, SPACING, SAFETY_GAP = 20_000, 12, 40
+from harness import SAFETY_GAP, SPACING, read_emails, read_plan, run, write_survey
+
+POLE_COUNT = 20_000
 rng = random.Random(1)
 names = [f"Télécom {number}" for number in range(30)]
 
@@ -26,22 +23,9 @@ def random_pole(number, count, power):
     }
 
 
-def run(*arguments):
-    command = [os.environ["PROGRAM"], *arguments]
-    done = subprocess.run(command, capture_output=True, text=True, check=True)
-    assert sorted(done.stderr.splitlines()) == sorted(warnings), done.stderr
-    return done.stdout
-
-
 poles = [random_pole(n, rng.randint(0, 12), rng.randint(270, 450)) for n in range(POLE_COUNT)]
 poles.append(random_pole(POLE_COUNT, 200, 3000))
-survey = {
-    "engineer": {"name": "Dana", "email": "dana@poles.example"},
-    "attachers": [{"name": name, "email": f"{at}@x.example"} for at, name in enumerate(names)],
-    "new_attacher": names[0],
-    "poles": poles,
-}
-pathlib.Path("survey.json").write_text(json.dumps(survey))
+write_survey(names, poles)
 
 warnings = [
     f"make-ready: warning: pole {pole['number']}: {owner} is listed more than once at {height} in"
@@ -53,22 +37,12 @@ warnings = [
 ]
 assert warnings
 
-report = run("plan", "survey.json")
-strands = {pole: int(at) for pole, at in re.findall(r"Pole (\w+): new strand at (\d+)", report)}
-run("write", "survey.json", "emails")
+planned, written = run("plan"), run("write", "emails")
+for done in [planned, written]:
+    assert sorted(done.stderr.splitlines()) == sorted(warnings), done.stderr
 
-moves, emailed = {pole["number"]: [] for pole in poles}, []
-for path in pathlib.Path("emails").iterdir():
-    message = email.message_from_bytes(path.read_bytes())
-    owner = names[int(re.search(r"<(\d+)@", message["To"])[1])]
-    text = message.get_payload(decode=True).decode()
-    if path.name == "summary.eml":
-        summary = text
-    else:
-        assert all(re.search("raise|lower", line) for line in re.findall(r"P\d+.*", text)), path
-    for pole, way, old, new in re.findall(r"(P\d+) +(raise|lower) +(\d+) +(\d+)", text):
-        moves[pole].append((owner, int(old), int(new)))
-        emailed.append((pole, f"{owner}: {way} from {old} to {new} in"))
+plans, totals = read_plan(planned.stdout)
+emailed, summary = read_emails("emails", names)
 
 # The summary has each pole exactly once, and no move.
 replaced = set(re.findall(r"Pole (P\d+)", summary))
@@ -77,14 +51,14 @@ assert sorted(re.findall(r"P\d+", summary)) == sorted(pole["number"] for pole in
 assert not re.search("raise|lower", summary)
 
 # The plan that the engineer reads has the same moves, replacements and strands as the emails.
-printed = [
-    (pole, line.strip())
-    for pole, lines in re.findall(r"^Pole (\w+): .*\n((?:  .*\n)*)", report, re.MULTILINE)
-    for line in lines.splitlines()
-]
-assert sorted(printed) == sorted(emailed)
-assert set(re.findall(r"Pole (\w+): needs replacement", report)) == replaced
-assert list(strands.items()) == heights_told
+assert sorted(move for plan in plans for move in plan.moves) == sorted(emailed)
+assert {plan.number for plan in plans if plan.strand is None} == replaced
+assert [(plan.number, plan.strand) for plan in plans if plan.strand is not None] == heights_told
+assert all(plan.extra_moves is None for plan in plans)
+
+strands, moves = dict(heights_told), collections.defaultdict(list)
+for move in emailed:
+    moves[move.pole].append(move)
 
 for pole in poles:
     number, attachments = pole["number"], pole["attachments"]
@@ -95,9 +69,9 @@ for pole in poles:
         continue
 
     unmoved = [(attachment["owner"], attachment["height"]) for attachment in attachments]
-    for owner, old, _ in moves[number]:
-        unmoved.remove((owner, old))
-    changes = [(at, at) for _, at in unmoved] + [(old, new) for _, old, new in moves[number]]
+    for move in moves[number]:
+        unmoved.remove((move.owner, move.old))
+    changes = [(at, at) for _, at in unmoved] + [(move.old, move.new) for move in moves[number]]
     heights = [new for _, new in sorted(changes)]
     assert heights == sorted(heights), pole
 
@@ -105,5 +79,4 @@ for pole in poles:
     assert pole["usable_from"] <= lines[0] and lines[-1] <= top, pole
     assert all(upper - lower >= SPACING for lower, upper in zip(lines, lines[1:])), pole
 
-total = sum(len(on_pole) for on_pole in moves.values())
-assert report.endswith(f"{len(poles):,} poles, {total:,} moves, {len(replaced):,} replacements\n")
+assert totals == [f"{len(poles):,} poles, {len(emailed):,} moves, {len(replaced):,} replacements"]

@@ -1,12 +1,9 @@
 #!/usr/bin/env python3
 # Plans 100,000 poles in one row, and then all branching from the first. It carries out the printed
 # moves, and checks for crossings and that the extra moves are counted from the plan with no spans.
-import json
-import os
-import pathlib
 import random
-import re
-import subprocess
+
+from harness import new_heights, read_plan, run, write_survey
 
 POLE_COUNT = 100_000
 TIME_LIMIT = 20  # seconds. A plan takes about one, and this leaves room for a slow machine.
@@ -25,36 +22,22 @@ def random_pole(number):
     }
 
 
-# Returns the lines of the plan for each pole, and then the totals.
-def plan(poles):
-    survey = {
-        "engineer": {"name": "Dana", "email": "dana@poles.example"},
-        "attachers": [{"name": name, "email": f"{name}@x.example"} for name in names],
-        "new_attacher": names[0],
-        "poles": poles,
-    }
-    pathlib.Path("survey.json").write_text(json.dumps(survey))
-    command = [os.environ["PROGRAM"], "plan", "survey.json"]
-    report = subprocess.check_output(command, text=True, timeout=TIME_LIMIT)
-    return re.findall(r"^Pole .*\n(?:  .*\n)*", report, re.M), re.findall(r"^\d.*", report, re.M)
-
-
-def moves_in(text):
-    return {int(old): int(new) for old, new in re.findall(r"from (\d+) to (\d+)", text)}
+def plan_survey(poles):
+    write_survey(names, poles)
+    return read_plan(run("plan", timeout=TIME_LIMIT).stdout)
 
 
 # Returns the places that the strand may have: one, or all of them on a replaced pole. A place says,
 # for each owner, whether each of its attachments is above the strand.
-def places_on(pole, text):
-    attachments, moves = pole["attachments"], moves_in(text)
+def places_on(pole, plan):
+    attachments, moves = pole["attachments"], new_heights(plan)
     heights = [moves.get(each["height"], each["height"]) for each in attachments]
-    strand = re.search(r"strand at (\d+)", text)
     return [
         [
             [height > at for each, height in zip(attachments, heights) if each["owner"] == name]
             for name in names
         ]
-        for at in ([int(strand[1])] if strand else heights + [0])
+        for at in (heights + [0] if plan.strand is None else [plan.strand])
     ]
 
 
@@ -64,26 +47,25 @@ def is_clear(one, other):
 
 poles = [random_pole(number) for number in range(POLE_COUNT)]
 poles[0]["attachments"] = [{"owner": name, "height": 270 - 15 * at} for at, name in enumerate(names)]
-alone, _ = plan(poles)
+alone, _ = plan_survey(poles)
 
 for comes_from in [lambda at: at - 1, lambda at: 0]:
     for at in range(1, POLE_COUNT):
         poles[at]["span_from"] = f"P{comes_from(at)}"
-    texts, totals = plan(poles)
-    assert len(texts) == POLE_COUNT
+    plans, totals = plan_survey(poles)
+    assert len(plans) == POLE_COUNT
 
-    places = [places_on(pole, text) for pole, text in zip(poles, texts)]
+    places = [places_on(pole, plan) for pole, plan in zip(poles, plans)]
     for at in reversed(range(1, POLE_COUNT)):
         before = places[comes_from(at)]
         before[:] = [one for one in before if any(is_clear(one, other) for other in places[at])]
         assert before, f"the strand crosses a line on the way to P{at}"
 
     total = 0
-    for text, text_alone in zip(texts, alone):
-        assert ("replacement" in text) == ("replacement" in text_alone), text
-        extra = len(moves_in(text)) - len(moves_in(text_alone))
-        said = re.findall(r"  (\d+) extra moves? to avoid a crossing\n$", text)
-        assert said == ([str(extra)] if extra else []), text
+    for plan, plan_alone in zip(plans, alone):
+        assert (plan.strand is None) == (plan_alone.strand is None), plan
+        extra = len(plan.moves) - len(plan_alone.moves)
+        assert plan.extra_moves == (extra or None), plan
         total += extra
 
     assert total > 1 and totals[1:] == [f"{POLE_COUNT - 1:,} spans, {total:,} extra moves"], totals

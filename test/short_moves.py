@@ -1,15 +1,12 @@
 #!/usr/bin/env python3
 # Plans a route of 100,000 poles with and without a shortest move. It checks that only the short moves
 # differ, that the poles are still safe, and that the warnings and the saved notices match the plan.
-import email
-import json
-import os
-import pathlib
 import random
 import re
-import subprocess
 
-POLE_COUNT, SPACING, SAFETY_GAP, SHORTEST = 100_000, 12, 40, 4
+from harness import SAFETY_GAP, SPACING, new_heights, read_emails, read_plan, run, write_survey
+
+POLE_COUNT, SHORTEST = 100_000, 4
 rng = random.Random(1)
 names = ["Cable", "Phone", "Signals", "Fiber"]
 
@@ -26,30 +23,6 @@ def random_pole(number):
     }
 
 
-poles = [random_pole(number) for number in range(POLE_COUNT)]
-
-
-def run(*arguments, **fields):
-    survey = {
-        "engineer": {"name": "Dana", "email": "dana@poles.example"},
-        "attachers": [{"name": name, "email": f"{name}@x.example"} for name in names],
-        "new_attacher": names[0],
-        "poles": poles,
-    }
-    pathlib.Path("survey.json").write_text(json.dumps(survey | fields))
-    command = [os.environ["PROGRAM"], *arguments]
-    return subprocess.run(command, capture_output=True, text=True, check=True)
-
-
-def pole_texts(report):
-    return re.findall(r"^Pole .*\n(?:  .*\n)*", report, re.M)
-
-
-def moves_in(text):
-    found = re.findall(r"(\w+): (raise|lower) from (\d+) to (\d+)", text)
-    return [(owner, way, int(old), int(new)) for owner, way, old, new in found]
-
-
 def is_safe(pole, strand, moves):
     heights = [moves.get(each["height"], each["height"]) for each in pole["attachments"]]
     lines = sorted(heights + [strand])
@@ -61,22 +34,26 @@ def is_safe(pole, strand, moves):
     )
 
 
-plain = run("plan", "survey.json")
-longer = run("plan", "survey.json", shortest_move=SHORTEST)
+poles = [random_pole(number) for number in range(POLE_COUNT)]
+write_survey(names, poles)
+plain = run("plan")
+write_survey(names, poles, shortest_move=SHORTEST)
+longer = run("plan")
 assert plain.stderr == "" and plain.stdout != longer.stdout
 assert re.sub(r" to \d+ in", "", plain.stdout) == re.sub(r" to \d+ in", "", longer.stdout)
 
-printed, warnings = [], []
-for pole, before, after in zip(poles, pole_texts(plain.stdout), pole_texts(longer.stdout)):
-    if "replacement" in after:
+plain_plans, _ = read_plan(plain.stdout)
+longer_plans, _ = read_plan(longer.stdout)
+warnings = []
+for pole, before, after in zip(poles, plain_plans, longer_plans):
+    assert before.number == after.number == pole["number"]
+    if after.strand is None:
         continue
 
-    strand = int(re.search(r"strand at (\d+)", after)[1])
-    moves = {old: new for _, _, old, new in moves_in(after)}
+    strand, moves = after.strand, new_heights(after)
     assert is_safe(pole, strand, moves), after
-    for owner, way, old, planned in moves_in(before):
+    for _, owner, way, old, planned in before.moves:
         exact = old + max(abs(planned - old), SHORTEST) * (1 if way == "raise" else -1)
-        printed.append((owner, pole["number"], way, str(old), str(moves[old])))
         if moves[old] != exact:
             assert moves[old] == planned and not is_safe(pole, strand, moves | {old: exact}), after
             warnings.append(
@@ -86,13 +63,6 @@ for pole, before, after in zip(poles, pole_texts(plain.stdout), pole_texts(longe
 
 assert warnings and longer.stderr.splitlines() == warnings
 
-written = run("write", "survey.json", "emails", shortest_move=SHORTEST)
-assert written.stderr == longer.stderr
-emailed = []
-for path in pathlib.Path("emails").glob("notice-*"):
-    message = email.message_from_bytes(path.read_bytes())
-    owner = re.search(r"<(\w+)@", message["To"])[1]
-    text = message.get_payload(decode=True).decode()
-    emailed += [(owner, *row) for row in re.findall(r"(P\d+) +(raise|lower) +(\d+) +(\d+)", text)]
-
-assert sorted(emailed) == sorted(printed)
+assert run("write", "emails").stderr == longer.stderr
+emailed, _ = read_emails("emails", names)
+assert sorted(emailed) == sorted(move for plan in longer_plans for move in plan.moves)
