@@ -17,7 +17,7 @@ internal spec fn has_words(line: [u8], pole: [u8], words: [List<u8>]) -> Bool {
   line.starts_with(pole + " ") and words_in(line[pole.size + 1..]) == words
 }
 
-internal spec fn are_words(cells: [Text]) -> Bool {
+spec fn are_words(cells: [Text]) -> Bool {
   every cell in cells { cell.size > 0 and not cell.has(' ') }
 }
 
@@ -64,6 +64,7 @@ fn line_of(pole: Str, cells: [Text], pole_width: Int, widths: [Int], alignments:
   // Padding on a cell's right is owed until the next cell, so that no line ends with spaces.
   var owed = pole_width - unicode.display_width(pole)
   for column, cell in cells {
+    // The line shows the cells so far. Until the first, no gap follows the pole.
     invariant if column == 0 { line == pole } else { shows(line, pole, cells[..column]) }
 
     padding = widths[column] - cell.size

@@ -11,13 +11,9 @@ proof fn cell_is_added(line: [u8], spaces: [u8], pole: [u8], cells: [Text], colu
   claim shows(line + spaces + cells[column], pole, cells[..column + 1])
 
   cell = cells[column]
-  prove cells[..column + 1] == cells[..column] + [cell]
-  flat_map_join(cells[..column], [cell], each => words_in(each))
   if column == 0 {
-    prove (line + spaces + cell)[pole.size + 1..] == spaces[1..] + cell
     gap_parts_words([], spaces[1..], cell)
   } else {
-    prove (line + spaces + cell)[pole.size + 1..] == line[pole.size + 1..] + spaces + cell
     gap_parts_words(line[pole.size + 1..], spaces, cell)
   }
 }
@@ -37,8 +33,5 @@ proof fn words_stay_whole(cells: [Text]) {
   decreases cells.size
   claim cells.flat_map(cell => words_in(cell)) == cells
 
-  if cells.last() is some(last) {
-    words_stay_whole(cells[..cells.size - 1])
-    prove words_in(last) == [last]
-  }
+  if cells.last() is some(last) { words_stay_whole(cells[..cells.size - 1]) }
 }
