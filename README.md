@@ -1,10 +1,57 @@
 # make-ready
 
-Plans the fewest attachment moves that make room for a new communications strand on the poles of a
-survey, without its crossing a line between them. It emails each attacher its moves, and tells the
-new attacher which poles need replacement and how high its strand goes on the others.
+When a new communications line, called a strand, is strung along existing utility poles, the
+attachments already on them may have to be raised or lowered to make room. This command takes a
+make-ready engineer's survey of the poles, and plans the fewest moves that keep the required
+clearances and don't let the strand cross a line between two poles. It then emails each attacher its
+moves, and tells the new attacher which poles need replacement and how high its strand goes on the
+others.
 
-Build it with `stet release -o out/make-ready`, and keep the files in out/ together.
+It's [proved](#whats-proved) that a plan keeps those rules with the fewest moves, and that the emails
+give the plan's heights. Parsing the survey, printing the plan, and saving and delivering the emails
+are [only tested](#whats-only-tested).
+
+## From a survey to its emails
+Build the program with `stet release -o out/make-ready`, and keep the files in out/ together. Run the
+commands below from this folder.
+
+**1. Write a survey.** It names the parties, and gives each pole's limits and attachments in inches.
+
+    $ cat examples/survey.json
+    {
+      "engineer": {"name": "Dana Reyes", "email": "dana@poles.example"},
+      "attachers": [
+        {"name": "Acme Cable", "email": "plant@acme.example"},
+        {"name": "Valley Telephone", "email": "poles@valleytel.example"},
+        {"name": "City Signals", "email": "signals@city.example"},
+        {"name": "Bright Fiber", "email": "build@bright.example"}
+      ],
+      "new_attacher": "Bright Fiber",
+      "spacing": 12,
+      "safety_gap": 40,
+      "poles": [
+        {"number": "P-101", "usable_from": 216, "usable_to": 300, "lowest_power": 310, "attachments": [
+          {"owner": "Acme Cable", "height": 246},
+          {"owner": "Valley Telephone", "height": 228}
+        ]},
+        {"number": "P-102", "usable_from": 216, "usable_to": 300, "lowest_power": 310, "attachments": [
+          {"owner": "City Signals", "height": 264},
+          {"owner": "Acme Cable", "height": 244},
+          {"owner": "Valley Telephone", "height": 222}
+        ]},
+        {"number": "P-103", "usable_from": 216, "usable_to": 300, "lowest_power": 284, "attachments": [
+          {"owner": "City Signals", "height": 244},
+          {"owner": "Acme Cable", "height": 232},
+          {"owner": "Valley Telephone", "height": 220}
+        ]},
+        {"number": "P-104", "usable_from": 216, "usable_to": 300, "lowest_power": 282, "attachments": [
+          {"owner": "Acme Cable", "height": 234},
+          {"owner": "Valley Telephone", "height": 222}
+        ]}
+      ]
+    }
+
+**2. Read the plan.**
 
     $ out/make-ready plan examples/survey.json
     Pole P-101: new strand at 270 in
@@ -16,9 +63,57 @@ Build it with `stet release -o out/make-ready`, and keep the files in out/ toget
       Valley Telephone: lower from 222 to 218 in
     4 poles, 3 moves, 1 replacement
 
-Of the plans with the fewest moves over the whole survey, it picks the one that moves the fewest
-inches, and then the one with the highest strand on the first pole where they differ. The strand may
-go above or below all of the others.
+Of the plans with the fewest moves over the whole survey, the program picks the one that moves the
+fewest inches, and then the one with the highest strand on the first pole where they differ. The
+strand may go between two attachments, or above or below all of them.
+
+**3. Save the emails, and look them over.** Each attacher with moves gets a notice, and so does the
+new attacher if it has moves of its own. The new attacher always gets the summary. A mail program can
+open the files, and `tail` skips their headers here.
+
+    $ out/make-ready write examples/survey.json emails
+    notice-1-acme-cable.eml is for plant@acme.example
+    notice-2-valley-telephone.eml is for poles@valleytel.example
+    summary.eml is for build@bright.example
+
+    $ tail -n +10 emails/notice-1-acme-cable.eml
+    To Acme Cable:
+
+    Please move 2 attachments to make room for a new strand by Bright Fiber.
+    Heights are in inches.
+
+    Pole   Move   Old height  New height
+    P-102  raise         244         246
+    P-104  lower         234         230
+
+    Dana Reyes
+
+    $ tail -n +10 emails/summary.eml
+    To Bright Fiber:
+
+    No arrangement fits your new strand on these poles, so they need replacement:
+
+    Pole P-103
+
+    Once a pole's moves are made, attach your strand at this height, in inches:
+
+    Pole   Strand height
+    P-101            270
+    P-102            234
+    P-104            242
+
+    Dana Reyes
+
+**4. Send them.** With `SMTP=log`, nothing is sent, and each email is printed on standard error, which
+is saved in a file here. To really send them, set `SMTP` to your relay's `HOST:PORT` instead.
+
+    $ SMTP=log out/make-ready send examples/survey.json 2> preview.log
+    notice-1-acme-cable to plant@acme.example: only printed, since SMTP is log
+    notice-2-valley-telephone to poles@valleytel.example: only printed, since SMTP is log
+    summary to build@bright.example: only printed, since SMTP is log
+
+The exit code is 0 on success, even if poles need replacement. It's 1 if an email wasn't sent or
+wasn't confirmed, 2 for a wrong survey, option or setting, and 3 if output couldn't be written.
 
 ## The survey
 A survey is a JSON file like [examples/survey.json](examples/survey.json). Heights are whole inches
@@ -34,6 +129,10 @@ above the ground. Every field is required unless it has a default, and an unknow
 | `safety_gap` | The least distance below the lowest power attachment. The default is 40 |
 | `poles` | For each pole: its `number` (as text), the lowest and highest heights that a line may have (`usable_from`, `usable_to`), `lowest_power`, and its `attachments` in any order, each with an `owner` and a `height`. It may also have `span_from`, the number of the pole that the strand comes from |
 
+Attachers' names and pole numbers are compared without regard to case or to spaces around them.
+**Pole numbers that only look alike count as different poles.** If `P-1` is listed again with a
+zero-width space or a non-breaking hyphen, it isn't refused as a repeat, and gets a plan of its own.
+
 A survey is refused if any attachment is at or above its pole's `lowest_power`, even on a pole where
 nothing would fit. That's either a typing mistake or a hazard that the power company has to see
 first, so nothing is planned, saved or sent. The error names the first such pole, and its highest
@@ -47,10 +146,51 @@ once the survey has no other mistake:
 
     make-ready: pole P-2: height is 22 in, which is under 60. Is it in feet?
 
+## The emails
+A notice doesn't say whose move comes first, since only the final heights are planned. A crew may
+find another attacher's line in its way, and have to wait for that one to be moved.
+
+`write` needs a folder that's new or empty, and saves all of the emails or none. To do that, it
+replaces an empty folder by a new one with the same mode and group. If the mode passes the group on
+to files, as 2770 does, the emails get it too. If the folder isn't yours, or you can't give a folder
+that mode and group and then fill it, `write` exits with 3 and leaves it as it was.
+
+`send` uses the relay that `SMTP` names. If it needs a login, set `SMTP_LOGIN` to
+`user:password@HOST`. TLS is required, unless the relay is on this machine and you add `--no-tls`.
+With `SMTP=log`, each email is only printed, which counts as success.
+
+`send` says what happened to each email, and keeps no record, so running it again sends them again.
+If some weren't sent, it prints the `--only` options that send just those, as in:
+
+    SMTP=log out/make-ready send examples/survey.json --only notice-1-acme-cable --only summary
+
+**A relay that stalls can hold each email for 5 minutes,** and nothing is printed meanwhile. Ctrl-C
+stops the sending, and `send` still reports on every email.
+
+**Use `--only` just with the same survey, unedited.** It plans the survey afresh. After an edit,
+attachers could hold emails from plans that don't fit together, and a name such as notice-1 could
+mean someone else. No email withdraws an earlier one, so you'd have to do that yourself.
+
+## Warnings
+All three commands print the same warnings on standard error. `write` and `send` print them before
+they save or send anything, even with `--only`, and then go on. A warning changes no email and no
+exit code.
+
+First, in the survey's order of poles, there's one for each owner that's listed more than once at one
+height on a pole. Each entry is planned as an attachment of its own, so one that was pasted twice can
+get the pole marked for replacement. Then there's one for each move that stays short:
+
+    make-ready: warning: pole P-1: Valley Telephone is listed more than once at 216 in
+    make-ready: warning: pole P-2: Acme Cable: raise from 268 to 270 in has no room to be lengthened to 4 in
+
 ## Spans
 A pole's `span_from` has to name a pole that's earlier in the survey, or the survey is refused.
 Several poles may name the same one, and a pole without it starts a new route. Each pole has at most
 one span that leads to it, so **a route can't close a loop.**
+
+**A span that the survey doesn't give isn't checked,** so the strand may cross a line there. That goes
+for the span that closes a loop, and for a forgotten `span_from`, which shows only in the plan's count
+of spans.
 
 The strand never crosses a line, which means being above it on one pole of a span and below it on
 the other. That may take more moves on a pole than it would need alone, as in
@@ -101,48 +241,8 @@ another attachment, or if it would take a line on a span to the other side of th
 move is printed and emailed as it was planned, so it still has to be dealt with by hand. There's a
 [warning](#warnings) for each.
 
-## Warnings
-All three commands print the same warnings on standard error. `write` and `send` print them before
-they save or send anything, even with `--only`, and then go on. A warning changes no email and no
-exit code.
-
-First, in the survey's order of poles, there's one for each owner that's listed more than once at one
-height on a pole. Each entry is planned as an attachment of its own, so one that was pasted twice can
-get the pole marked for replacement. Then there's one for each move that stays short:
-
-    make-ready: warning: pole P-1: Valley Telephone is listed more than once at 216 in
-    make-ready: warning: pole P-2: Acme Cable: raise from 268 to 270 in has no room to be lengthened to 4 in
-
-## The emails
-A notice doesn't say whose move comes first, since only the final heights are planned. A crew may
-find another attacher's line in its way, and have to wait for that one to be moved.
-
-To look them over, save them as .eml files, in a folder that's new or empty:
-
-    out/make-ready write examples/survey.json emails
-
-All of the emails are saved, or none. To do that, an empty folder is replaced by a new one with the
-same mode and group. If the mode passes the group on to files, as 2770 does, the emails get it too.
-If the folder isn't yours, or you can't give a folder that mode and group and then fill it, `write`
-exits with 3 and leaves it as it was.
-
-To send them, set `SMTP` to your relay's `HOST:PORT`, and `SMTP_LOGIN` to `user:password@HOST` if it
-needs a login. TLS is required, unless the relay is on this machine and you add `--no-tls`. With
-`SMTP=log`, each email is only printed, which counts as success:
-
-    SMTP=log out/make-ready send examples/survey.json
-    SMTP=log out/make-ready send examples/survey.json --only notice-1-acme-cable --only summary
-
-`send` says what happened to each email, and keeps no record, so running it again sends them again.
-If some weren't sent, it prints the `--only` options that send just those. Ctrl-C stops the
-sending, and it still reports on every email.
-
-**Use `--only` just with the same survey, unedited.** It plans the survey afresh. After an edit,
-attachers could hold emails from plans that don't fit together, and a name such as notice-1 could
-mean someone else. No email withdraws an earlier one, so you'd have to do that yourself.
-
-The exit code is 0 on success, even if poles need replacement. It's 1 if an email wasn't sent or
-wasn't confirmed, 2 for a wrong survey, option or setting, and 3 if output couldn't be written.
+**`shortest_move` looks only at an attachment's own old hole.** An attachment or the strand may be
+planned right beside a hole that another attachment leaves, and nothing warns of it.
 
 ## What's proved
 **The survey.** Once its JSON is parsed and accepted, the planner gets the file's clearances, its
@@ -202,6 +302,7 @@ that's named.
 - The line that's printed for an email has no ASCII control characters, whatever the relay replies.
 
 ## What's only tested
+No proof covers these jobs, so they rest on the tests.
 - Parsing the JSON and the command line, which surveys are accepted and what a refusal says, the
   defaults, and which of several attachments at the same height is whose. Names are compared, and
   addresses parsed, by libraries that the proofs take as they are.
@@ -231,5 +332,13 @@ power, owners are among the attachers, each span is from an earlier pole, and na
 have no control characters. There are also at most 2^56 lines, which is more than memory could hold.
 The proofs about the plan and the emails start from those facts.
 
+## Speed
 The time for a pole isn't limited. It grows with the cube of its attachments, to several seconds for
 1,000. A survey of 100,000 ordinary poles takes about a second, however its routes branch.
+
+## Working on it
+src/main.stet has the three commands. They read a survey with src/survey/, plan it with src/planner/,
+and word, save and send its emails with src/mailing/. The tests in src/scenes/ run the whole program
+on a simulated machine, with a file for each subject, and the scripts in test/ run the built one. To
+check a change, run `stet prove --thorough` and then `stet test --thorough --scripts`.
+[NOTES.md](NOTES.md) has the rules that must always hold, and the finer ones that aren't given here.
